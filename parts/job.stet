@@ -1,0 +1,74 @@
+// What a job is, and how one run of it is recorded.
+
+part of repair
+
+// The caller's type for a job's inputs, which is usually a variant with a case for each kind of
+// job.
+//
+// `run` can use no port, so all that it knows is the job itself and what it gets from the
+// transaction. That is why a job whose reads haven't changed needn't be run again, and why running
+// one again can't pay or send anything.
+//
+// Values have to be `Key` and not just `Equal`, since `==` calls some floats and Maps equal that a
+// job could tell apart, and a repair would then miss the change.
+pub trait Job: Owned + Copy {
+  type Key: Key + Owned + Copy
+  type Value: Key + Owned + Copy
+  type Action: Key + Owned + Copy
+
+  run(self, edit tx: Transaction<Self>) fails Refusal uses nothing
+}
+
+// A job fails with this to roll back its writes and actions.
+pub data Refusal { reason: Text }
+
+// A key and its value, which is none if the key is absent.
+pub data Cell<J: Job> { key: J.Key, value: J.Value? }
+
+pub type Status = committed | refused(Text) | struck
+
+// What one run of a job read, wrote and called for.
+pub data Outcome<J: Job> {
+  status: Status,
+  reads: List<Cell<J>> = [],
+  writes: List<Cell<J>> = [],
+  actions: List<J.Action> = [],
+}
+  where status is :committed or (writes.is_empty() and actions.is_empty()),
+    status is not :struck or reads.is_empty()
+
+// A job's view of the state. It is unique because a read through a copy wouldn't be recorded.
+pub unique type Transaction<J: Job> {
+  state: read Map<J.Key, J.Value>,
+  keys_read: Set<J.Key>,
+  writes: Map<J.Key, J.Value?>,
+  actions: List<J.Action>,
+}
+
+// Returns a key's value. The job then depends on it, even if it's absent, unless the job wrote it
+// itself.
+pub fn Transaction.get(edit self, key: read J.Key) -> J.Value? {
+  if @writes.get(key) is some(written) { return written }
+  @keys_read.add(key)
+  @state.get(key)
+}
+
+pub fn Transaction.put(edit self, key: read J.Key, take value: J.Value) { @writes[key] = value }
+
+pub fn Transaction.remove(edit self, key: read J.Key) { @writes[key] = none }
+
+// Calls for something outside the state, such as a payment or an e-mail. This only records it.
+pub fn Transaction.request(edit self, take action: J.Action) { @actions.push(action) }
+
+fn execute<J: Job>(job: J, state: Map<J.Key, J.Value>) -> Outcome<J> {
+  var tx = Transaction<J> { state, keys_read: Set(), writes: Map(), actions: [] }
+  var status = Status.committed
+  job.run(edit tx) catch refusal { status = :refused(refusal.reason) }
+
+  // A refusal keeps its reads, since other values might have let the job through.
+  reads = tx.keys_read.map(key => Cell<J> { key, value: state.get(key) })
+  if status is not :committed { return Outcome { status, reads } }
+
+  writes = tx.writes.map((key, value) => Cell<J> { key, value })
+  Outcome { status, reads, writes, actions: tx.actions }
+}
