@@ -3,3 +3,43 @@
 pub module
 
 part parts/job
+
+// A job as the history has it.
+pub data Entry<J: Job> {
+  job: J,
+  outcome: Outcome<J>,
+  // The actions that `History.run` handed out. No repair changes these, since they have happened.
+  issued: List<J.Action>,
+}
+
+// The jobs that have been run, in order, and the state that they led to. A job's id is its position
+// in `entries`.
+pub type History<J: Job> {
+  pub readonly start: Map<J.Key, J.Value>,
+  pub readonly entries: List<Entry<J>>,
+  pub readonly state: Map<J.Key, J.Value>,
+}
+
+// What the caller has to carry out for a new job. If it refused, there are no writes or actions.
+pub data Receipt<J: Job> { id: Int, status: Status, writes: List<Cell<J>>, actions: List<J.Action> }
+
+pub fn History.new(take start: Map<J.Key, J.Value> = Map()) -> History<J> {
+  History { start, entries: [], state: start }
+}
+
+// Runs a new job on the present state, and records it even if it refuses. This is the only call
+// that hands out actions to be performed.
+pub fn History.run(edit self, take job: J) -> Receipt<J> {
+  id = @entries.size
+  outcome = execute(job, @state)
+  receipt = Receipt { id, status: outcome.status, writes: outcome.writes, actions: outcome.actions }
+  apply_writes(edit @state, outcome.writes)
+  @entries.push(Entry { job, issued: outcome.actions, outcome })
+  receipt
+}
+
+fn apply_writes<J: Job>(edit state: Map<J.Key, J.Value>, writes: [Cell<J>]) {
+  for cell in writes {
+    if cell.value is some(value) { state[cell.key] = value } else { state.swap_remove(cell.key) }
+  }
+}

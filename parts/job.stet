@@ -47,15 +47,16 @@ pub unique type Transaction<J: Job> {
 
 // Returns a key's value. The job then depends on it, even if it's absent, unless the job wrote it
 // itself.
-pub fn Transaction.get(edit self, key: read J.Key) -> J.Value? {
+pub fn Transaction.get(edit self, take key: J.Key) -> J.Value? {
   if @writes.get(key) is some(written) { return written }
-  @keys_read.add(key)
-  @state.get(key)
+  value = @state.get(key)
+  @keys_read.put(key)
+  value
 }
 
-pub fn Transaction.put(edit self, key: read J.Key, take value: J.Value) { @writes[key] = value }
+pub fn Transaction.put(edit self, take key: J.Key, take value: J.Value) { @writes.put(key, value) }
 
-pub fn Transaction.remove(edit self, key: read J.Key) { @writes[key] = none }
+pub fn Transaction.remove(edit self, take key: J.Key) { @writes.put(key, none) }
 
 // Calls for something outside the state, such as a payment or an e-mail. This only records it.
 pub fn Transaction.request(edit self, take action: J.Action) { @actions.push(action) }
