@@ -2,7 +2,7 @@
 
 pub module
 
-part parts/job
+part parts/job, parts/amend
 
 // A job as the history has it.
 pub data Entry<J: Job> {

@@ -1,0 +1,135 @@
+// Amending the history: which jobs have to be rerun, and what that does to the present state.
+
+part of repair
+
+// What to do about the job with this id. A replacement runs at the same place in the history, and
+// can bring back a job that was struck out.
+pub type Amendment<J: Job> = strike(Int) | replace(Int, J)
+
+pub type BadAmendment = unknown_job(Int) | amended_twice(Int)
+
+BadAmendment is Shown {
+  fn text(self) -> LogLine {
+    match self {
+      :unknown_job(id) => "there is no job {id}"
+      :amended_twice(id) => "job {id} is amended twice"
+    }
+  }
+}
+
+// A key whose value turns out different. A value is none if the key is absent.
+pub data Change<J: Job> { key: J.Key, before: J.Value?, after: J.Value? }
+
+// Why a job was revised. `stale_read` has the first of its reads that turned out different.
+pub type Cause<J: Job> = struck | replaced | stale_read(Change<J>)
+
+pub data Revision<J: Job> { cause: Cause<J>, before: Entry<J>, after: Entry<J> }
+
+pub data Report<J: Job> {
+  // The correcting batch, which has one change for each key of the present state that is wrong.
+  corrections: List<Change<J>>,
+  // The jobs that were struck out, replaced or rerun, by id and in the history's order.
+  revisions: Map<Int, Revision<J>>,
+}
+
+// What the amended history comes to.
+type Plan<J: Job> { revisions: Map<Int, Revision<J>>, state: Map<J.Key, J.Value> }
+
+// Returns what `repair` would, and leaves the history as it is.
+pub fn History.preview(self, amendments: [Amendment<J>]) -> Report<J> fails BadAmendment {
+  plan = @plan(replacements_by_id(amendments, @entries.size))
+  report_of(plan, @state)
+}
+
+// Amends the history, and reruns the jobs that read a value which turns out different. Later jobs
+// run on the corrected state.
+pub fn History.repair(edit self, amendments: [Amendment<J>]) -> Report<J> fails BadAmendment {
+  plan = @plan(replacements_by_id(amendments, @entries.size))
+  report = report_of(plan, @state)
+  for id, revision in plan.revisions { @entries[id] = revision.after }
+  @state = take plan.state
+  report
+}
+
+// Returns the job that is to take each amended one's place, or none if it's struck out.
+fn replacements_by_id<J: Job>(amendments: [Amendment<J>], job_count: Int) -> Map<Int, J?> {
+  var replacements = Map<Int, J?>()
+  for amendment in amendments {
+    id = amendment.id()
+    if not 0 <= id < job_count { fail BadAmendment.unknown_job(id) }
+    if replacements.has(id) { fail BadAmendment.amended_twice(id) }
+    replacements[id] = amendment.replacement()
+  }
+
+  replacements
+}
+
+fn Amendment.id(self) -> Int {
+  match self {
+    :strike(id) | :replace(id, _) => id
+  }
+}
+
+fn Amendment.replacement(self) -> J? {
+  match self {
+    :strike(_) => none
+    :replace(_, job) => job
+  }
+}
+
+// Goes through the history in order, with the state that each job should have seen. A job that
+// saw just that contributes its recorded writes, and isn't run. The whole state is at hand because
+// a job that is rerun may read keys that it never read before.
+fn History.plan(self, replacements: Map<Int, J?>) -> Plan<J> {
+  var revisions = Map<Int, Revision<J>>(), state = @start
+  for id, entry in @entries {
+    if revise(entry, replacements.get(id), state) is some(revision) {
+      apply_writes(edit state, revision.after.outcome.writes)
+      revisions[id] = revision
+    } else {
+      apply_writes(edit state, entry.outcome.writes)
+    }
+  }
+
+  Plan { revisions, state }
+}
+
+// Returns none if the entry stands as it is. `amended` is none if the caller left the job alone.
+fn revise<J: Job>(entry: Entry<J>, amended: J??, state: Map<J.Key, J.Value>) -> Revision<J>? {
+  match amended {
+    some(none) => entry.revised(:struck, entry.job, Outcome { status: :struck })
+    some(some(job)) => entry.revised(:replaced, job, execute(job, state))
+    none => {
+      change = try first_stale_read(entry.outcome.reads, state)
+      entry.revised(:stale_read(change), entry.job, execute(entry.job, state))
+    }
+  }
+}
+
+fn Entry.revised(self, take cause: Cause<J>, take job: J, take outcome: Outcome<J>) -> Revision<J> {
+  Revision { cause, before: self, after: Entry { job, outcome, issued: @issued } }
+}
+
+fn first_stale_read<J: Job>(reads: [Cell<J>], state: Map<J.Key, J.Value>) -> Change<J>? {
+  stale = try reads.first_where(cell => cell.value != state.get(cell.key))
+  Change { key: stale.key, before: stale.value, after: state.get(stale.key) }
+}
+
+fn report_of<J: Job>(plan: Plan<J>, present: Map<J.Key, J.Value>) -> Report<J> {
+  Report { corrections: differences<J>(present, plan.state), revisions: plan.revisions }
+}
+
+fn differences<J: Job>(before: Map<J.Key, J.Value>, after: Map<J.Key, J.Value>) -> List<Change<J>> {
+  var changes = List<Change<J>>()
+  for key, value in before {
+    if after.get(key) != value {
+      changes.push(Change { key, before: value, after: after.get(key) })
+    }
+  }
+
+  for key, value in after {
+    if not before.has(key) { changes.push(Change { key, before: none, after: value }) }
+  }
+
+  changes
+}
