@@ -2,7 +2,7 @@
 
 pub module
 
-part parts/job, parts/amend
+part parts/job, parts/amend, parts/notice
 
 // A job as the history has it.
 pub data Entry<J: Job> {

@@ -28,6 +28,8 @@ pub data Revision<J: Job> { cause: Cause<J>, before: Entry<J>, after: Entry<J> }
 pub data Report<J: Job> {
   // The correcting batch, which has one change for each key of the present state that is wrong.
   corrections: List<Change<J>>,
+  // The outside actions that need a person's attention, in the history's order.
+  notices: List<Notice<J>>,
   // The jobs that were struck out, replaced or rerun, by id and in the history's order.
   revisions: Map<Int, Revision<J>>,
 }
@@ -116,7 +118,11 @@ fn first_stale_read<J: Job>(reads: [Cell<J>], state: Map<J.Key, J.Value>) -> Cha
 }
 
 fn report_of<J: Job>(plan: Plan<J>, present: Map<J.Key, J.Value>) -> Report<J> {
-  Report { corrections: differences<J>(present, plan.state), revisions: plan.revisions }
+  Report {
+    corrections: differences<J>(present, plan.state),
+    notices: notices_for(plan.revisions),
+    revisions: plan.revisions,
+  }
 }
 
 fn differences<J: Job>(before: Map<J.Key, J.Value>, after: Map<J.Key, J.Value>) -> List<Change<J>> {

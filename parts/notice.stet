@@ -1,0 +1,45 @@
+// The outside actions that a repair leaves for a person to deal with.
+
+part of repair
+
+// A job whose outside actions a repair has changed. Nothing in it is to be performed automatically.
+pub data Notice<J: Job> {
+  id: Int,
+  // What really happened, when the job first ran.
+  issued: List<J.Action>,
+  // What the job called for until this repair. That is `issued`, unless it has had a notice before.
+  due_before: List<J.Action>,
+  due_now: List<J.Action>,
+}
+
+// The actions that a person may have to undo. This and `newly_due` are measured from the job's
+// previous notice and not from `issued`, so that two notices never ask for the same refund.
+pub fn Notice.no_longer_due(self) -> List<J.Action> { unmatched(@due_before, @due_now) }
+
+// The actions that a person may have to perform.
+pub fn Notice.newly_due(self) -> List<J.Action> { unmatched(@due_now, @due_before) }
+
+fn notices_for<J: Job>(revisions: Map<Int, Revision<J>>) -> List<Notice<J>> {
+  var notices = List<Notice<J>>()
+  for id, revision in revisions {
+    due_before = revision.before.outcome.actions
+    due_now = revision.after.outcome.actions
+    if due_now != due_before {
+      notices.push(Notice { id, issued: revision.before.issued, due_before, due_now })
+    }
+  }
+
+  notices
+}
+
+// Returns what's left of `items` when each of `others` has canceled one that equals it.
+fn unmatched<T: Key + Owned + Copy>(items: [T], others: [T]) -> List<T> {
+  var counts = Map<T, Int>(), left = List<T>()
+  for other in others { counts.increment(other) }
+  for item in items {
+    edit count = counts.get_or_insert(item, 0)
+    if count > 0 { count -= 1 } else { left.push(item) }
+  }
+
+  left
+}
