@@ -1,0 +1,206 @@
+// Compares the package with a model that replays the whole history after every step. The jobs are
+// small programs, whose reads, writes, actions and refusals all depend on the values that they see.
+
+import random
+import repair { Amendment, History, Job, Refusal, Report, Transaction }
+
+// With so few keys and values, jobs often meet, and often write the value that was already there.
+type Digit = Int where 0 <= it <= 3
+
+type Instruction =
+  | add(Digit)
+  | load(Digit)
+  | load_indirect
+  | store(Digit)
+  | store_indirect(Digit)
+  | remove(Digit)
+  | send
+  | stop_if(Digit)
+  | refuse_if(Digit)
+
+data Program { instructions: List<Instruction> }
+
+// An absent key reads as this, so that a program can tell it from any value.
+const absent = 4
+
+Program is Job {
+  Key = Int
+  Value = Int
+  Action = Int
+
+  fn run(self, edit tx: Transaction<Program>) {
+    var register = 0
+    for instruction in @instructions {
+      match instruction {
+        :add(n) => register = (register + n) % 4
+        :load(key) => register = tx.get(key) else absent
+        :load_indirect => register = tx.get(register) else absent
+        :store(key) => tx.put(key, register % 4)
+        :store_indirect(value) => tx.put(register, value)
+        :remove(key) => tx.remove(key)
+        :send => tx.request(register)
+        :stop_if(n) => if register == n { return }
+        :refuse_if(n) => if register == n { fail Refusal { reason: "refused" } }
+      }
+    }
+  }
+}
+
+// The model has its own interpreter, which works on a plain Map and uses nothing of the package's.
+data Run { seen: Map<Int, Int>, keys_read: Set<Int> = Set(), sent: List<Int> = [] }
+data Replay { runs: List<Run>, state: Map<Int, Int> }
+
+fn interpret(program: Program, edit state: Map<Int, Int>) -> Run {
+  var run = Run { seen: state }, written = Set<Int>(), register = 0
+  for instruction in program.instructions {
+    match instruction {
+      :add(n) => register = (register + n) % 4
+      :load(_) | :load_indirect => {
+        key = if instruction is :load(direct) { Int(direct) } else { register }
+        if not written.has(key) { run.keys_read.add(key) }
+        register = state.get(key) else absent
+      }
+      :store(key) => {
+        state[key] = register % 4
+        written.add(key)
+      }
+      :store_indirect(value) => {
+        state[register] = value
+        written.add(register)
+      }
+      :remove(key) => {
+        state.swap_remove(key)
+        written.add(key)
+      }
+      :send => run.sent.push(register)
+      :stop_if(n) => if register == n { break }
+      :refuse_if(n) => if register == n {
+        state = copy run.seen
+        run.sent.clear()
+        break
+      }
+    }
+  }
+
+  run
+}
+
+// A job that's struck out is none.
+type Model { start: Map<Int, Int>, jobs: List<Program?> = [], issued: List<List<Int>> = [] }
+
+fn Model.replay(self) -> Replay {
+  var runs = List<Run>(), state = @start
+  for job in @jobs {
+    runs.push(interpret(job else Program { instructions: [] }, edit state))
+  }
+
+  Replay { runs, state }
+}
+
+// A number picks one of the jobs that have been run so far.
+type Step = run(Program) | amend(List<(u8, Program?)>)
+
+fn check_steps(start: Map<Int, Int>, steps: [Step]) {
+  var history = History<Program>.new(start), model = Model { start }
+  for step in steps {
+    match step {
+      :run(program) => {
+        model.jobs.push(program)
+        sent = model.replay().runs[model.jobs.size - 1].sent
+        expect history.run(program).actions == sent
+        model.issued.push(sent)
+      }
+      :amend(picks) => if not model.jobs.is_empty() {
+        amended = Map.of(picks, ((pick, job)) => (Int(pick) % model.jobs.size, job))
+        check_repair(edit history, edit model, amended)
+      }
+    }
+
+    expect history.state == model.replay().state
+    expect history.entries.map(entry => entry.issued) == model.issued
+  }
+}
+
+fn check_repair(edit history: History<Program>, edit model: Model, amended: Map<Int, Program?>) {
+  before = model.replay()
+  for id, job in amended { model.jobs[id] = job }
+  after = model.replay()
+
+  amendments = amended.map(amendment)
+  preview = history.preview(amendments)
+  report = history.repair(amendments)
+  expect report == preview
+  expect corrected(before.state, report) == after.state
+
+  var revised = List<Int>(), notices = List<(Int, List<Int>, List<Int>, List<Int>)>()
+  for id, was in before.runs {
+    now = after.runs[id]
+    is_stale = was.keys_read.any(key => was.seen.get(key) != now.seen.get(key))
+    if amended.has(id) or is_stale { revised.push(id) }
+    if was.sent != now.sent { notices.push((id, model.issued[id], was.sent, now.sent)) }
+  }
+
+  expect report.revisions.keys() == revised
+  expect report.notices.map(n => (n.id, n.issued, n.due_before, n.due_now)) == notices
+}
+
+fn amendment(id: Int, job: Program?) -> Amendment<Program> {
+  if job is some(program) { :replace(id, program) } else { :strike(id) }
+}
+
+// Applies the batch as a database would, with a compare-and-set for each key.
+fn corrected(take state: Map<Int, Int>, report: Report<Program>) -> Map<Int, Int> {
+  expect Set.of(report.corrections.map(change => change.key)).size == report.corrections.size
+  for change in report.corrections {
+    expect state.get(change.key) == change.before and change.before != change.after
+    if change.after is some(value) {
+      state[change.key] = value
+    } else {
+      state.swap_remove(change.key)
+    }
+  }
+
+  state
+}
+
+test "any steps agree with a full replay" (start: List<(Digit, Digit)>, steps: List<Step>) {
+  check_steps(Map.of(start, ((key, value)) => (Int(key), Int(value))), steps)
+}
+
+// Generated lists are mostly short, so these histories are built to have long chains of influence.
+test "a long history that's repaired many times agrees with a full replay" (seed: u32) {
+  var rng = random.new(seed), steps = List<Step>()
+  for _ in 0..60 {
+    if rng.below(5) > 0 {
+      steps.push(:run(random_program(edit rng)))
+    } else {
+      steps.push(:amend(List.filled_by(1 + rng.below(3), _ => random_pick(edit rng))))
+    }
+  }
+
+  check_steps(Map(), steps)
+}
+
+fn random_pick(edit rng: random.Rng) -> (u8, Program?) {
+  pick = u8(rng.below(256))
+  if rng.below(2) == 0 { (pick, none) } else { (pick, random_program(edit rng)) }
+}
+
+fn random_program(edit rng: random.Rng) -> Program {
+  Program { instructions: List.filled_by(6, _ => random_instruction(edit rng)) }
+}
+
+fn random_instruction(edit rng: random.Rng) -> Instruction {
+  digit = Digit(rng.below(4))
+  match rng.below(12) {
+    0 => :add(digit)
+    1..=3 => :load(digit)
+    4 => :load_indirect
+    5 | 6 => :store(digit)
+    7 => :store_indirect(digit)
+    8 => :remove(digit)
+    9 => :send
+    10 => :stop_if(digit)
+    else => :refuse_if(digit)
+  }
+}
