@@ -2,7 +2,10 @@
 
 pub module
 
-part parts/job, parts/amend, parts/notice
+import bytes { Bytes }
+import json { Json }
+
+part parts/job, parts/amend, parts/notice, parts/saving
 
 // A job as the history has it.
 pub data Entry<J: Job> {

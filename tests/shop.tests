@@ -1,5 +1,7 @@
 // The jobs that the example tests share. A shop sells in euros, and keeps its accounts in dollars.
 
+import bytes { Bytes }
+import json { Json }
 import repair { History, Job, Refusal, Transaction }
 
 pub type Action = charge(Int) | pay_out(Int) | thank
@@ -12,6 +14,9 @@ pub type ShopJob =
   | withdraw(Text, Int)
   // Copies the fee for the rate's level, so which key it reads depends on the rate.
   | pick_fee
+
+Action is Json, Bytes
+ShopJob is Json, Bytes
 
 pub ShopJob is Job {
   Key = Text

@@ -1,0 +1,42 @@
+// Keeping a history from one run of a program to the next.
+
+part of repair
+
+// This job's record says that it read a value which the jobs before it didn't leave there.
+pub data Inconsistent { id: Int }
+
+Inconsistent is Shown {
+  fn text(self) -> LogLine {
+    "job {@id} read a value that the jobs before it didn't leave"
+  }
+}
+
+// Rebuilds a history from its `start` and `entries`, without running any job.
+pub fn History.restore(take start: Map<J.Key, J.Value>, take entries: List<Entry<J>>) -> History<J>
+    fails Inconsistent {
+  var state = start
+  for id, entry in entries {
+    if first_stale_read(entry.outcome.reads, state) is not none { fail Inconsistent { id } }
+    apply_writes(edit state, entry.outcome.writes)
+  }
+
+  History { start, entries, state }
+}
+
+// The present state isn't saved, since it follows from these.
+pub data Saved<J: Job> { start: Map<J.Key, J.Value>, entries: List<Entry<J>> }
+
+Saved<J: Json + Job of Json> is Json
+Saved<J: Bytes<For> + Job of Bytes<For>> is Bytes
+Entry<J: Json + Job of Json> is Json
+Entry<J: Bytes<For> + Job of Bytes<For>> is Bytes
+
+pub History<J> is StandIn {
+  rejection = "must have only jobs that read what the jobs before them left"
+
+  fn stand_in(self) -> Saved<J> { Saved { start: @start, entries: @entries } }
+
+  fn from_stand_in(take saved: Saved<J>) -> History<J>? {
+    History<J>.restore(saved.start, saved.entries) catch _ { return none }
+  }
+}

@@ -1,0 +1,81 @@
+import bytes
+import json
+import repair { Cell, Entry, History, Inconsistent, Job, Outcome, Transaction }
+import ./shop { ShopJob, history_of, state_of }
+
+// It has a struck job, a refusal, a removal, a read of an absent key and a wrongly issued action.
+fn eventful_history() -> History<ShopJob> {
+  var history = history_of([
+    :set("rate", 2),
+    :set("rate", 9),
+    :sell("ann", 10),
+    :withdraw("ann", 50),
+    :close("rate"),
+  ])
+
+  _ = history.repair([:strike(1)]) catch _ { panic("job 1 exists") }
+  history
+}
+
+test "a history reads back from JSON or bytes, and can be repaired further" {
+  history = eventful_history()
+  var loaded = if each(true, false) {
+    json.decode<History<ShopJob>>(json.encode(history))
+  } else {
+    try bytes.try_decode<History<ShopJob>>(bytes.encode(history))
+  }
+
+  expect loaded.entries == history.entries and loaded.state == history.state
+  expect loaded.repair([:strike(0)]) == history.preview([:strike(0)])
+}
+
+test "entries can be saved one at a time" {
+  history = eventful_history()
+  lines = history.entries.map(entry => json.encode(entry))
+  restored = History.restore(history.start, lines.map(line => json.decode<Entry<ShopJob>>(line)))
+  expect restored.entries == history.entries and restored.state == history.state
+}
+
+const saved = `{"start":{"ann":5},"entries":[{"job":{"withdraw":["ann",2]},"outcome":{"status":"committed","reads":[{"key":"ann","value":5}],"writes":[{"key":"ann","value":3}],"actions":[{"pay_out":2}]},"issued":[{"pay_out":2}]}]}`
+
+test "the saved form stays as it is" {
+  var history = History<ShopJob>.new(state_of([("ann", 5)]))
+  _ = history.run(:withdraw("ann", 2))
+  expect json.encode(history) == saved
+  expect json.decode<History<ShopJob>>(saved).state == state_of([("ann", 3)])
+}
+
+test "a saved history that contradicts itself is rejected" {
+  (part, damage) =
+    each((`"ann":5`, `"ann":6`), (`"committed"`, `"struck"`), (`"committed"`, `{"refused":"no"}`))
+
+  expect json.try_decode<History<ShopJob>>(saved.replace(part, damage)) is none
+}
+
+test "a history that lacks a job whose write was read is rejected" {
+  var entries = copy history_of([:set("bo", 1), :set("rate", 2), :sell("ann", 10)]).entries
+  entries.remove(1)
+  expect History.restore(Map(), entries) fails Inconsistent { id: 1 }
+}
+
+// A job can't count its own runs, so this one shows a needless run by panicking.
+type Tripwire = set(Int) | trip
+
+Tripwire is Job {
+  Key = Int
+  Value = Int
+  Action = Int
+
+  fn run(self, edit tx: Transaction<Tripwire>) {
+    :set(value) = self else panic("this job was run, though nothing that it read had changed")
+    tx.put(0, value)
+  }
+}
+
+test "neither restoring nor repairing runs a job whose reads still hold" {
+  var history = History<Tripwire>.new()
+  for value in [1, 2] { _ = history.run(:set(value)) }
+  outcome = Outcome<Tripwire> { status: :committed, reads: [Cell { key: 0, value: 2 }] }
+  history = History.restore(Map(), history.entries + [Entry { job: :trip, outcome, issued: [] }])
+  expect history.repair([:strike(0), :replace(1, :set(2))]).revisions.keys() == [0, 1]
+}
