@@ -35,21 +35,19 @@ pub data Report<J: Job> {
 }
 
 // What the amended history comes to.
-type Plan<J: Job> { revisions: Map<Int, Revision<J>>, state: Map<J.Key, J.Value> }
+type Plan<J: Job> { report: Report<J>, state: Map<J.Key, J.Value> }
 
 // Returns what `repair` would, and leaves the history as it is.
 pub fn History.preview(self, amendments: [Amendment<J>]) -> Report<J> fails BadAmendment {
-  plan = @plan(replacements_by_id(amendments, @entries.size))
-  report_of(plan, @state)
+  @plan(replacements_by_id(amendments, @entries.size)).report
 }
 
 // Amends the history, and reruns the jobs that read a value which turns out different. Later jobs
 // run on the corrected state.
 pub fn History.repair(edit self, amendments: [Amendment<J>]) -> Report<J> fails BadAmendment {
-  plan = @plan(replacements_by_id(amendments, @entries.size))
-  report = report_of(plan, @state)
-  for id, revision in plan.revisions { @entries[id] = revision.after }
-  @state = take plan.state
+  Plan { report, state } = @plan(replacements_by_id(amendments, @entries.size))
+  for id, revision in report.revisions { @entries[id] = revision.after }
+  @state = state
   report
 }
 
@@ -93,7 +91,9 @@ fn History.plan(self, replacements: Map<Int, J?>) -> Plan<J> {
     }
   }
 
-  Plan { revisions, state }
+  corrections = differences<J>(@state, state)
+  notices = notices_for(revisions)
+  Plan { report: Report { corrections, notices, revisions }, state }
 }
 
 // Returns none if the entry stands as it is. `amended` is none if the caller left the job alone.
@@ -115,14 +115,6 @@ fn Entry.revised(self, take cause: Cause<J>, take job: J, take outcome: Outcome<
 fn first_stale_read<J: Job>(reads: [Cell<J>], state: Map<J.Key, J.Value>) -> Change<J>? {
   stale = try reads.first_where(cell => cell.value != state.get(cell.key))
   Change { key: stale.key, before: stale.value, after: state.get(stale.key) }
-}
-
-fn report_of<J: Job>(plan: Plan<J>, present: Map<J.Key, J.Value>) -> Report<J> {
-  Report {
-    corrections: differences<J>(present, plan.state),
-    notices: notices_for(plan.revisions),
-    revisions: plan.revisions,
-  }
 }
 
 fn differences<J: Job>(before: Map<J.Key, J.Value>, after: Map<J.Key, J.Value>) -> List<Change<J>> {

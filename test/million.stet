@@ -1,0 +1,72 @@
+// Repairs a history of a million jobs, checks the answers, and prints how long each step took.
+
+import json { Json }
+import repair { Amendment, History, Job, Report, Transaction }
+
+const job_count = 1_000_000
+const account_count = 100_000
+const jobs_per_rate = 1000
+const rate_count = job_count / jobs_per_rate
+const rate_key = -1
+
+type Trade = load_rate(Int) | sell_one_euro(account: Int)
+
+Trade is Json
+
+Trade is Job {
+  Key = Int
+  Value = Int
+  Action = Int
+
+  fn run(self, edit tx: Transaction<Trade>) {
+    match self {
+      :load_rate(rate) => tx.put(rate_key, rate)
+      :sell_one_euro(account) => {
+        dollars = tx.get(rate_key) else panic("the first job loads a rate")
+        tx.put(account, (tx.get(account) else 0) + dollars)
+        tx.request(dollars)
+      }
+    }
+  }
+}
+
+fn trade(id: Int) -> Trade {
+  if id % jobs_per_rate == 0 { :load_rate(2) } else { :sell_one_euro(id % account_count) }
+}
+
+fn timed<T, E>(title: Str, work: fn() -> T fails E) -> T fails E {
+  start = Clock.monotonic()
+  answer = work()
+  Console.print("{title}: {Clock.monotonic() - start}")
+  answer
+}
+
+data WrongAnswer { what: Text, found: Int, expected: Int }
+
+fn confirm(what: Str, found: Int, expected: Int) {
+  if found != expected { fail WrongAnswer { what, found, expected } }
+}
+
+fn confirm_sizes(report: Report<Trade>, revisions: Int, corrections: Int, notices: Int) {
+  confirm("revisions", report.revisions.size, revisions)
+  confirm("corrections", report.corrections.size, corrections)
+  confirm("notices", report.notices.size, notices)
+}
+
+fn main() {
+  var history = History<Trade>.new()
+  timed("run", () => for id in 0..job_count { _ = history.run(trade(id)) })
+
+  // 999 sales used the first rate, and each of their accounts had nine more sales.
+  first = timed("replace one rate", () => history.repair([:replace(0, :load_rate(3))]))
+  confirm_sizes(first, revisions: 1 + 9990, corrections: 999, notices: 999)
+
+  every_rate: List<Amendment<Trade>> =
+    List.filled_by(rate_count, n => :replace(n * jobs_per_rate, :load_rate(5)))
+
+  second = timed("replace every rate", () => history.repair(every_rate))
+  confirm_sizes(second, revisions: job_count, corrections: 1 + 99_900, notices: 999_000)
+
+  loaded = timed("save and load", () => json.decode<History<Trade>>(json.encode(history)))
+  confirm("the rate plus the balances", loaded.state.values().sum(), 5 + 5 * 999_000)
+}
