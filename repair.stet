@@ -5,7 +5,7 @@ pub module
 import bytes { Bytes }
 import json { Json }
 
-part parts/job, parts/amend, parts/notice, parts/saving
+part parts/job, parts/amend, parts/notice, parts/saving, parts/rules
 
 // A job as the history has it.
 pub data Entry<J: Job> {
@@ -22,6 +22,9 @@ pub type History<J: Job> {
   pub readonly entries: List<Entry<J>>,
   pub readonly state: Map<J.Key, J.Value>,
 }
+  // Every job read what the jobs before it left, and the state is what they all left.
+  claim all_reads_hold(@start, @entries)
+  claim is_state_after(@state, @start, @entries)
 
 // What the caller has to carry out for a new job. If it refused, there are no writes or actions.
 pub data Receipt<J: Job> { id: Int, status: Status, writes: List<Cell<J>>, actions: List<J.Action> }
@@ -33,6 +36,14 @@ pub fn History.new(take start: Map<J.Key, J.Value> = Map()) -> History<J> {
 // Runs a new job on the present state, and records it even if it refuses. This is the only call
 // that hands out actions to be performed.
 pub fn History.run(edit self, take job: J) -> Receipt<J> {
+  claim result.id == old @entries.size and identical(@start, old @start)
+  claim @entries
+    == old @entries
+      + [Entry { job: old job, outcome: execute(old job, old @state), issued: result.actions }]
+  claim result.status == @entries[result.id].outcome.status
+  claim result.writes == @entries[result.id].outcome.writes
+  claim result.actions == @entries[result.id].outcome.actions
+
   id = @entries.size
   outcome = execute(job, @state)
   receipt = Receipt { id, status: outcome.status, writes: outcome.writes, actions: outcome.actions }
@@ -42,7 +53,15 @@ pub fn History.run(edit self, take job: J) -> Receipt<J> {
 }
 
 fn apply_writes<J: Job>(edit state: Map<J.Key, J.Value>, writes: [Cell<J>]) {
-  for cell in writes {
+  claim every key: J.Key {
+    state.get(key) == value_after_writes((old state).get(key), writes, key)
+  }
+
+  for at, cell in writes {
+    invariant every key: J.Key {
+      state.get(key) == value_after_writes((old state).get(key), writes[..at], key)
+    }
+
     if cell.value is some(value) { state[cell.key] = value } else { state.swap_remove(cell.key) }
   }
 }

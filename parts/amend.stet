@@ -46,9 +46,24 @@ pub fn History.preview(self, amendments: [Amendment<J>]) -> Report<J> fails BadA
 // run on the corrected state.
 pub fn History.repair(edit self, amendments: [Amendment<J>]) -> Report<J> fails BadAmendment {
   Plan { report, state } = @plan(replacements_by_id(amendments, @entries.size))
-  for id, revision in report.revisions { @entries[id] = revision.after }
+  install(edit @entries, report.revisions)
   @state = state
   report
+}
+
+fn install<J: Job>(edit entries: List<Entry<J>>, revisions: Map<Int, Revision<J>>) {
+  proved require every id, _ in revisions { 0 <= id < entries.size }
+  claim entries == with_revisions(old entries, revisions)
+
+  for id, revision in revisions {
+    invariant entries.size == (old entries).size
+    invariant every i, entry in old entries {
+      entries[i]
+        == if revisions.get(i) is some(done) and not _rest.has(i) { done.after } else { entry }
+    }
+
+    entries[id] = revision.after
+  }
 }
 
 // Returns the job that is to take each amended one's place, or none if it's struck out.
@@ -81,15 +96,31 @@ fn Amendment.replacement(self) -> J? {
 // saw just that contributes its recorded writes, and isn't run. The whole state is at hand because
 // a job that is rerun may read keys that it never read before.
 fn History.plan(self, replacements: Map<Int, J?>) -> Plan<J> {
+  spec amended = with_revisions(@entries, result.report.revisions)
+  claim all_reads_hold(@start, amended) and is_state_after(result.state, @start, amended)
+  claim every id, _ in result.report.revisions { 0 <= id < @entries.size }
+
   var revisions = Map<Int, Revision<J>>(), state = @start
+  spec var done = List<Entry<J>>()
   for id, entry in @entries {
+    invariant every other, _ in revisions { 0 <= other < id }
+    invariant done.size == id and every i in 0..id {
+      done[i] == if revisions.get(i) is some(revision) { revision.after } else { @entries[i] }
+    }
+
+    invariant all_reads_hold(@start, done) and is_state_after(state, @start, done)
+
     if revise(entry, replacements.get(id), state) is some(revision) {
       apply_writes(edit state, revision.after.outcome.writes)
+      spec done += [revision.after]
       revisions[id] = revision
     } else {
       apply_writes(edit state, entry.outcome.writes)
+      spec done += [entry]
     }
   }
+
+  prove done == with_revisions(@entries, revisions)
 
   corrections = differences<J>(@state, state)
   notices = notices_for(revisions)

@@ -62,6 +62,9 @@ pub fn Transaction.remove(edit self, take key: J.Key) { @writes.put(key, none) }
 pub fn Transaction.request(edit self, take action: J.Action) { @actions.push(action) }
 
 fn execute<J: Job>(job: J, state: Map<J.Key, J.Value>) -> Outcome<J> {
+  claim result.status is not :struck
+  claim every cell in result.reads { cell.value == state.get(cell.key) }
+
   var tx = Transaction<J> { state, keys_read: Set(), writes: Map(), actions: [] }
   var status = Status.committed
   job.run(edit tx) catch refusal { status = :refused(refusal.reason) }

@@ -14,8 +14,15 @@ Inconsistent is Shown {
 // Rebuilds a history from its `start` and `entries`, without running any job.
 pub fn History.restore(take start: Map<J.Key, J.Value>, take entries: List<Entry<J>>) -> History<J>
     fails Inconsistent {
+  claim succeeds == all_reads_hold(old start, old entries)
+  claim if succeeds {
+    result.entries == old entries and identical(result.start, old start)
+  }
+
   var state = start
   for id, entry in entries {
+    invariant all_reads_hold(start, entries[..id]) and is_state_after(state, start, entries[..id])
+
     if first_stale_read(entry.outcome.reads, state) is not none { fail Inconsistent { id } }
     apply_writes(edit state, entry.outcome.writes)
   }
