@@ -45,6 +45,29 @@ pub fn History.preview(self, amendments: [Amendment<J>]) -> Report<J> fails BadA
 // Amends the history, and reruns the jobs that read a value which turns out different. Later jobs
 // run on the corrected state.
 pub fn History.repair(edit self, amendments: [Amendment<J>]) -> Report<J> fails BadAmendment {
+  spec before = old @entries
+
+  claim succeeds == are_valid(amendments, before.size)
+  claim if fails { identical(self, old self) }
+  claim identical(@start, old @start) and @entries.size == before.size
+  claim every id, entry in before { @entries[id].issued == entry.issued }
+  claim if succeeds {
+    every id, entry in before { follows_amendments(id, entry, @entries[id], amendments) }
+  }
+
+  // A job is revised exactly if it's amended or read something that turns out different, and the
+  // rest stay as they were.
+  claim if succeeds {
+    every id, entry in before {
+      result.revisions.has(id)
+        == (is_amended(id, amendments) or not reads_hold(entry, @start, @entries[..id]))
+    }
+  }
+
+  claim if succeeds { @entries == with_revisions(before, result.revisions) }
+  claim if succeeds { are_corrections(result.corrections, old @state, @state) }
+  claim if succeeds { are_notices(result.notices, before, @entries) }
+
   Plan { report, state } = @plan(replacements_by_id(amendments, @entries.size))
   install(edit @entries, report.revisions)
   @state = state
@@ -68,8 +91,13 @@ fn install<J: Job>(edit entries: List<Entry<J>>, revisions: Map<Int, Revision<J>
 
 // Returns the job that is to take each amended one's place, or none if it's struck out.
 fn replacements_by_id<J: Job>(amendments: [Amendment<J>], job_count: Int) -> Map<Int, J?> {
+  claim succeeds == are_valid(amendments, job_count)
+  claim if succeeds { indexes(result, amendments) }
+
   var replacements = Map<Int, J?>()
-  for amendment in amendments {
+  for at, amendment in amendments {
+    invariant are_valid(amendments[..at], job_count) and indexes(replacements, amendments[..at])
+
     id = amendment.id()
     if not 0 <= id < job_count { fail BadAmendment.unknown_job(id) }
     if replacements.has(id) { fail BadAmendment.amended_twice(id) }
@@ -77,6 +105,16 @@ fn replacements_by_id<J: Job>(amendments: [Amendment<J>], job_count: Int) -> Map
   }
 
   replacements
+}
+
+spec fn indexes<J: Job>(replacements: Map<Int, J?>, amendments: [Amendment<J>]) -> Bool {
+  (every id: Int { replacements.has(id) == is_amended(id, amendments) })
+    and every amendment in amendments {
+      match amendment {
+        :strike(id) => replacements.get(id) is some(none)
+        :replace(id, job) => replacements.get(id) is some(some(found)) and found == job
+      }
+    }
 }
 
 fn Amendment.id(self) -> Int {
@@ -99,6 +137,18 @@ fn History.plan(self, replacements: Map<Int, J?>) -> Plan<J> {
   spec amended = with_revisions(@entries, result.report.revisions)
   claim all_reads_hold(@start, amended) and is_state_after(result.state, @start, amended)
   claim every id, _ in result.report.revisions { 0 <= id < @entries.size }
+  claim every id, entry in @entries {
+    is_right_revision(
+      result.report.revisions.get(id),
+      entry,
+      replacements.get(id),
+      @start,
+      amended[..id],
+    )
+  }
+
+  claim are_corrections(result.report.corrections, @state, result.state)
+  claim are_notices(result.report.notices, @entries, amended)
 
   var revisions = Map<Int, Revision<J>>(), state = @start
   spec var done = List<Entry<J>>()
@@ -109,6 +159,9 @@ fn History.plan(self, replacements: Map<Int, J?>) -> Plan<J> {
     }
 
     invariant all_reads_hold(@start, done) and is_state_after(state, @start, done)
+    invariant every i in 0..id {
+      is_right_revision(revisions.get(i), @entries[i], replacements.get(i), @start, done[..i])
+    }
 
     if revise(entry, replacements.get(id), state) is some(revision) {
       apply_writes(edit state, revision.after.outcome.writes)
@@ -125,6 +178,23 @@ fn History.plan(self, replacements: Map<Int, J?>) -> Plan<J> {
   corrections = differences<J>(@state, state)
   notices = notices_for(revisions)
   Plan { report: Report { corrections, notices, revisions }, state }
+}
+
+spec fn is_right_revision<J: Job>(
+  found: Revision<J>?,
+  entry: Entry<J>,
+  amended: J??,
+  start: Map<J.Key, J.Value>,
+  earlier: [Entry<J>],
+) -> Bool {
+  revision = found else return amended is none and reads_hold(entry, start, earlier)
+  is_struck = revision.after.outcome.status is :struck
+  revision.before == entry and revision.after.issued == entry.issued and match amended {
+    some(none) => is_struck and revision.after.job == entry.job
+    some(some(job)) => not is_struck and revision.after.job == job
+    none =>
+      not is_struck and revision.after.job == entry.job and not reads_hold(entry, start, earlier)
+  }
 }
 
 // Returns none if the entry stands as it is. `amended` is none if the caller left the job alone.
@@ -149,14 +219,28 @@ fn first_stale_read<J: Job>(reads: [Cell<J>], state: Map<J.Key, J.Value>) -> Cha
 }
 
 fn differences<J: Job>(before: Map<J.Key, J.Value>, after: Map<J.Key, J.Value>) -> List<Change<J>> {
+  claim are_corrections(result, before, after)
+
   var changes = List<Change<J>>()
   for key, value in before {
+    invariant are_distinct_changes(changes, before, after)
+    invariant every other: J.Key {
+      changes_key(changes, other)
+        == (before.has(other) and not _rest.has(other) and before.get(other) != after.get(other))
+    }
+
     if after.get(key) != value {
       changes.push(Change { key, before: value, after: after.get(key) })
     }
   }
 
   for key, value in after {
+    invariant are_distinct_changes(changes, before, after)
+    invariant every other: J.Key {
+      changes_key(changes, other)
+        == ((before.has(other) or not _rest.has(other)) and before.get(other) != after.get(other))
+    }
+
     if not before.has(key) { changes.push(Change { key, before: none, after: value }) }
   }
 

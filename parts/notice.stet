@@ -20,6 +20,20 @@ pub fn Notice.no_longer_due(self) -> List<J.Action> { unmatched(@due_before, @du
 pub fn Notice.newly_due(self) -> List<J.Action> { unmatched(@due_now, @due_before) }
 
 fn notices_for<J: Job>(revisions: Map<Int, Revision<J>>) -> List<Notice<J>> {
+  claim every at, notice in result {
+    revisions.get(notice.id) is some(revision)
+      and notice.issued == revision.before.issued
+      and notice.due_before == revision.before.outcome.actions
+      and notice.due_now == revision.after.outcome.actions
+      and notice.due_before != notice.due_now
+      and every earlier in 0..at { result[earlier].id != notice.id }
+  }
+
+  claim every id, revision in revisions {
+    revision.before.outcome.actions == revision.after.outcome.actions
+      or any notice in result { notice.id == id }
+  }
+
   var notices = List<Notice<J>>()
   for id, revision in revisions {
     due_before = revision.before.outcome.actions

@@ -61,3 +61,92 @@ pub spec fn with_revisions<J: Job>(
   with_revisions(entries[..entries.size - 1], revisions)
     + [if revisions.get(entries.size - 1) is some(revision) { revision.after } else { last }]
 }
+
+pub spec fn Amendment.is_about(self, id: Int) -> Bool {
+  match self {
+    :strike(target) | :replace(target, _) => target == id
+  }
+}
+
+pub spec fn is_amended<J: Job>(id: Int, amendments: [Amendment<J>]) -> Bool {
+  any amendment in amendments { amendment.is_about(id) }
+}
+
+// Whether each amendment is about a job that exists, and no two are about the same one.
+pub spec fn are_valid<J: Job>(amendments: [Amendment<J>], job_count: Int) -> Bool {
+  every at, amendment in amendments {
+    match amendment {
+      :strike(id) | :replace(id, _) => 0 <= id < job_count and not is_amended(id, amendments[..at])
+    }
+  }
+}
+
+// Whether `after` has the job that the amendments put at this id, or else the one that was there.
+pub spec fn follows_amendments<J: Job>(
+  id: Int,
+  before: Entry<J>,
+  after: Entry<J>,
+  amendments: [Amendment<J>],
+) -> Bool {
+  is_struck = after.outcome.status is :struck
+  if not is_amended(id, amendments) {
+    return after.job == before.job and is_struck == (before.outcome.status is :struck)
+  }
+
+  every amendment in amendments {
+    match amendment {
+      :strike(target) => target != id or (is_struck and after.job == before.job)
+      :replace(target, job) => target != id or (not is_struck and after.job == job)
+    }
+  }
+}
+
+// Whether `changes` has each key that differs between the two states, once, and nothing else.
+pub spec fn are_corrections<J: Job>(
+  changes: [Change<J>],
+  before: Map<J.Key, J.Value>,
+  after: Map<J.Key, J.Value>,
+) -> Bool {
+  are_distinct_changes(changes, before, after) and every key: J.Key {
+    before.get(key) == after.get(key) or changes_key(changes, key)
+  }
+}
+
+pub spec fn are_distinct_changes<J: Job>(
+  changes: [Change<J>],
+  before: Map<J.Key, J.Value>,
+  after: Map<J.Key, J.Value>,
+) -> Bool {
+  every at, change in changes {
+    change.before == before.get(change.key)
+      and change.after == after.get(change.key)
+      and change.before != change.after
+      and every earlier in 0..at { changes[earlier].key != change.key }
+  }
+}
+
+pub spec fn changes_key<J: Job>(changes: [Change<J>], key: J.Key) -> Bool {
+  any change in changes { change.key == key }
+}
+
+// Whether `notices` has each job whose actions differ between the two histories, once, and nothing
+// else.
+pub spec fn are_notices<J: Job>(
+  notices: [Notice<J>],
+  before: [Entry<J>],
+  after: [Entry<J>],
+) -> Bool {
+  after.size == before.size
+    and (every at, notice in notices {
+      0 <= notice.id < before.size
+        and notice.issued == before[notice.id].issued
+        and notice.due_before == before[notice.id].outcome.actions
+        and notice.due_now == after[notice.id].outcome.actions
+        and notice.due_before != notice.due_now
+        and every earlier in 0..at { notices[earlier].id != notice.id }
+    })
+    and every id, entry in before {
+      entry.outcome.actions == after[id].outcome.actions
+        or any notice in notices { notice.id == id }
+    }
+}
