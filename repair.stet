@@ -5,7 +5,7 @@ pub module
 import bytes { Bytes }
 import json { Json }
 
-part parts/job, parts/amend, parts/notice, parts/saving, parts/rules
+part parts/job, parts/amend, parts/notice, parts/saving, parts/rules, parts/replay
 
 // A job as the history has it.
 pub data Entry<J: Job> {
@@ -30,6 +30,8 @@ pub type History<J: Job> {
 pub data Receipt<J: Job> { id: Int, status: Status, writes: List<Cell<J>>, actions: List<J.Action> }
 
 pub fn History.new(take start: Map<J.Key, J.Value> = Map()) -> History<J> {
+  claim result.entries.is_empty() and identical(result.start, old start)
+
   History { start, entries: [], state: start }
 }
 
@@ -43,6 +45,7 @@ pub fn History.run(edit self, take job: J) -> Receipt<J> {
   claim result.status == @entries[result.id].outcome.status
   claim result.writes == @entries[result.id].outcome.writes
   claim result.actions == @entries[result.id].outcome.actions
+  claim if are_genuine(old @entries) { are_genuine(@entries) }
 
   id = @entries.size
   outcome = execute(job, @state)

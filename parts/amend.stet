@@ -67,6 +67,10 @@ pub fn History.repair(edit self, amendments: [Amendment<J>]) -> Report<J> fails 
   claim if succeeds { @entries == with_revisions(before, result.revisions) }
   claim if succeeds { are_corrections(result.corrections, old @state, @state) }
   claim if succeeds { are_notices(result.notices, before, @entries) }
+  claim if succeeds { identical(result, (old self).preview(amendments)) }
+
+  // With History's own claims, this makes the result a full replay. See `history_is_full_replay`.
+  claim if are_genuine(before) { are_genuine(@entries) }
 
   Plan { report, state } = @plan(replacements_by_id(amendments, @entries.size))
   install(edit @entries, report.revisions)
@@ -107,16 +111,6 @@ fn replacements_by_id<J: Job>(amendments: [Amendment<J>], job_count: Int) -> Map
   replacements
 }
 
-spec fn indexes<J: Job>(replacements: Map<Int, J?>, amendments: [Amendment<J>]) -> Bool {
-  (every id: Int { replacements.has(id) == is_amended(id, amendments) })
-    and every amendment in amendments {
-      match amendment {
-        :strike(id) => replacements.get(id) is some(none)
-        :replace(id, job) => replacements.get(id) is some(some(found)) and found == job
-      }
-    }
-}
-
 fn Amendment.id(self) -> Int {
   match self {
     :strike(id) | :replace(id, _) => id
@@ -149,6 +143,7 @@ fn History.plan(self, replacements: Map<Int, J?>) -> Plan<J> {
 
   claim are_corrections(result.report.corrections, @state, result.state)
   claim are_notices(result.report.notices, @entries, amended)
+  claim every _, revision in result.report.revisions { is_genuine(revision.after) }
 
   var revisions = Map<Int, Revision<J>>(), state = @start
   spec var done = List<Entry<J>>()
@@ -159,6 +154,7 @@ fn History.plan(self, replacements: Map<Int, J?>) -> Plan<J> {
     }
 
     invariant all_reads_hold(@start, done) and is_state_after(state, @start, done)
+    invariant every _, revision in revisions { is_genuine(revision.after) }
     invariant every i in 0..id {
       is_right_revision(revisions.get(i), @entries[i], replacements.get(i), @start, done[..i])
     }
@@ -180,25 +176,10 @@ fn History.plan(self, replacements: Map<Int, J?>) -> Plan<J> {
   Plan { report: Report { corrections, notices, revisions }, state }
 }
 
-spec fn is_right_revision<J: Job>(
-  found: Revision<J>?,
-  entry: Entry<J>,
-  amended: J??,
-  start: Map<J.Key, J.Value>,
-  earlier: [Entry<J>],
-) -> Bool {
-  revision = found else return amended is none and reads_hold(entry, start, earlier)
-  is_struck = revision.after.outcome.status is :struck
-  revision.before == entry and revision.after.issued == entry.issued and match amended {
-    some(none) => is_struck and revision.after.job == entry.job
-    some(some(job)) => not is_struck and revision.after.job == job
-    none =>
-      not is_struck and revision.after.job == entry.job and not reads_hold(entry, start, earlier)
-  }
-}
-
 // Returns none if the entry stands as it is. `amended` is none if the caller left the job alone.
 fn revise<J: Job>(entry: Entry<J>, amended: J??, state: Map<J.Key, J.Value>) -> Revision<J>? {
+  claim if result is some(revision) { is_genuine(revision.after) }
+
   match amended {
     some(none) => entry.revised(:struck, entry.job, Outcome { status: :struck })
     some(some(job)) => entry.revised(:replaced, job, execute(job, state))

@@ -150,3 +150,32 @@ pub spec fn are_notices<J: Job>(
         or any notice in notices { notice.id == id }
     }
 }
+
+// Whether `replacements` says just what the amendments do.
+spec fn indexes<J: Job>(replacements: Map<Int, J?>, amendments: [Amendment<J>]) -> Bool {
+  (every id: Int { replacements.has(id) == is_amended(id, amendments) })
+    and every amendment in amendments {
+      match amendment {
+        :strike(id) => replacements.get(id) is some(none)
+        :replace(id, job) => replacements.get(id) is some(some(found)) and found == job
+      }
+    }
+}
+
+// Whether a plan did the right thing with one entry. `found` is none if it left the entry alone.
+spec fn is_right_revision<J: Job>(
+  found: Revision<J>?,
+  entry: Entry<J>,
+  amended: J??,
+  start: Map<J.Key, J.Value>,
+  earlier: [Entry<J>],
+) -> Bool {
+  revision = found else return amended is none and reads_hold(entry, start, earlier)
+  is_struck = revision.after.outcome.status is :struck
+  revision.before == entry and revision.after.issued == entry.issued and match amended {
+    some(none) => is_struck and revision.after.job == entry.job
+    some(some(job)) => not is_struck and revision.after.job == job
+    none =>
+      not is_struck and revision.after.job == entry.job and not reads_hold(entry, start, earlier)
+  }
+}
