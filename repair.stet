@@ -60,11 +60,7 @@ fn apply_writes<J: Job>(edit state: Map<J.Key, J.Value>, writes: [Cell<J>]) {
     state.get(key) == value_after_writes((old state).get(key), writes, key)
   }
 
-  for at, cell in writes {
-    invariant every key: J.Key {
-      state.get(key) == value_after_writes((old state).get(key), writes[..at], key)
-    }
-
+  for cell in writes {
     if cell.value is some(value) { state[cell.key] = value } else { state.swap_remove(cell.key) }
   }
 }

@@ -82,15 +82,7 @@ fn install<J: Job>(edit entries: List<Entry<J>>, revisions: Map<Int, Revision<J>
   proved require every id, _ in revisions { 0 <= id < entries.size }
   claim entries == with_revisions(old entries, revisions)
 
-  for id, revision in revisions {
-    invariant entries.size == (old entries).size
-    invariant every i, entry in old entries {
-      entries[i]
-        == if revisions.get(i) is some(done) and not _rest.has(i) { done.after } else { entry }
-    }
-
-    entries[id] = revision.after
-  }
+  for id, revision in revisions { entries[id] = revision.after }
 }
 
 // Returns the job that is to take each amended one's place, or none if it's struck out.
