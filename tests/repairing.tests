@@ -1,4 +1,4 @@
-import repair { Change, History }
+import repair { BadAmendment, Change, History }
 import ./shop { ShopJob, history_of, state_of }
 
 fn change(key: Str, before: Int?, after: Int?) -> Change<ShopJob> { Change { key, before, after } }
@@ -94,3 +94,6 @@ test "a batch with a bad amendment is rejected whole" {
   expect history.repair([:strike(1), :replace(1, :pick_fee)]) fails :amended_twice(1)
   expect history.entries == entries and history.state == state_of([("rate", 9), ("ann", 90)])
 }
+
+expect "{BadAmendment.unknown_job(7)}" == "there is no job 7"
+expect "{BadAmendment.amended_twice(7)}" == "job 7 is amended twice"

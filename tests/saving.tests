@@ -1,5 +1,5 @@
-import bytes
-import json
+import bytes { Bytes }
+import json { Json }
 import repair { Cell, Entry, History, Inconsistent, Job, Outcome, Transaction }
 import ./shop { ShopJob, history_of, state_of }
 
@@ -78,4 +78,23 @@ test "neither restoring nor repairing runs a job whose reads still hold" {
   outcome = Outcome<Tripwire> { status: :committed, reads: [Cell { key: 0, value: 2 }] }
   history = History.restore(Map(), history.entries + [Entry { job: :trip, outcome, issued: [] }])
   expect history.repair([:strike(0), :replace(1, :set(2))]).revisions.keys() == [0, 1]
+}
+
+data Blank { key: Int }
+
+Blank is Json, Bytes
+
+Blank is Job {
+  Key = Int
+  Value = Int?
+  Action = Int
+
+  fn run(self, edit tx: Transaction<Blank>) { tx.put(@key, none) }
+}
+
+test "a value of none doesn't read back as a removal" {
+  var history = History<Blank>.new()
+  _ = history.run(Blank { key: 1 })
+  expect json.decode<History<Blank>>(json.encode(history)).state.has(1)
+  expect (try bytes.try_decode<History<Blank>>(bytes.encode(history))).state.has(1)
 }
