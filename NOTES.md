@@ -17,3 +17,14 @@
 4. I'm told whenever a repair changes the outside actions that a job calls for.
 5. A repair never issues an outside action, and never forgets one that was issued.
 6. A repair that is rejected changes nothing.
+
+## Other rules
+- Ids count from 0 and never change. A struck job keeps its place, and replacing it brings it back.
+- A replacement is always run, even if it equals the job that it replaces. That is how to redo a job
+  after its code has been mended. A rerun uses today's code, and other jobs keep their records.
+- A repair can't insert a job in the past, or change the starting state.
+- Finding a key absent counts as a read. Writing a key, or reading one's own write, doesn't.
+- An action counts as having happened once `run` has handed it out.
+- A job's actions are compared as a list, so a change in their order alone gets a notice.
+- A later notice for the same job is measured from its previous one, so that nobody is asked twice
+  for one refund. The package doesn't track what a person did about a notice.
