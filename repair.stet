@@ -2,6 +2,10 @@
 
 pub module
 
+// Every index and sum here has to be proved safe. `must not panic` would ask that of the demo's
+// jobs too.
+must only panic explicitly
+
 import bytes { Bytes }
 import json { Json }
 
