@@ -9,7 +9,7 @@ must only panic explicitly
 import bytes { Bytes }
 import json { Json }
 
-part parts/job, parts/amend, parts/notice, parts/saving, parts/rules, parts/replay
+part parts/job, parts/amend, parts/notice, parts/saving, parts/rules, parts/recording, parts/replay
 
 // A job as the history has it.
 pub data Entry<J: Job> {

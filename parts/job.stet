@@ -44,30 +44,57 @@ pub unique type Transaction<J: Job> {
   writes: Map<J.Key, J.Value?>,
   actions: List<J.Action>,
 }
+  // Nothing that a job can do makes it forget a read, or look at another state.
+  claim every pub method {
+    identical(@state, old @state) and every key in old @keys_read { @keys_read.has(key) }
+  }
 
 // Returns a key's value. The job then depends on it, even if it's absent, unless the job wrote it
 // itself.
 pub fn Transaction.get(edit self, take key: J.Key) -> J.Value? {
+  claim result == (old @recording()).answer(old key, @base())
+  claim identical(@recording(), (old @recording()).after_get(old key))
+
   if @writes.get(key) is some(written) { return written }
   value = @state.get(key)
   @keys_read.put(key)
   value
 }
 
-pub fn Transaction.put(edit self, take key: J.Key, take value: J.Value) { @writes.put(key, value) }
+pub fn Transaction.put(edit self, take key: J.Key, take value: J.Value) {
+  claim identical(@recording(), (old @recording()).after_write(old key, old value))
 
-pub fn Transaction.remove(edit self, take key: J.Key) { @writes.put(key, none) }
+  @writes.put(key, value)
+}
+
+pub fn Transaction.remove(edit self, take key: J.Key) {
+  claim identical(@recording(), (old @recording()).after_write(old key, none))
+
+  @writes.put(key, none)
+}
 
 // Calls for something outside the state, such as a payment or an e-mail. This only records it.
-pub fn Transaction.request(edit self, take action: J.Action) { @actions.push(action) }
+pub fn Transaction.request(edit self, take action: J.Action) {
+  claim identical(@recording(), (old @recording()).after_request(old action))
+
+  @actions.push(action)
+}
+
+// Runs a job in a new transaction, and returns that as the job left it.
+fn attempt<J: Job>(job: J, state: Map<J.Key, J.Value>) -> (Transaction<J>, Status) {
+  var tx = Transaction<J> { state, keys_read: Set(), writes: Map(), actions: [] }
+  var status = Status.committed
+  job.run(edit tx) catch refusal { status = :refused(refusal.reason) }
+  (tx, status)
+}
 
 fn execute<J: Job>(job: J, state: Map<J.Key, J.Value>) -> Outcome<J> {
   claim result.status is not :struck
   claim every cell in result.reads { cell.value == state.get(cell.key) }
+  claim result.status == attempt(job, state).1
+  claim attempt(job, state).0.recording().is_kept_by(result)
 
-  var tx = Transaction<J> { state, keys_read: Set(), writes: Map(), actions: [] }
-  var status = Status.committed
-  job.run(edit tx) catch refusal { status = :refused(refusal.reason) }
+  (tx, status) = attempt(job, state)
 
   // A refusal keeps its reads, since other values might have let the job through.
   reads = tx.keys_read.map(key => Cell<J> { key, value: state.get(key) })
