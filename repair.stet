@@ -43,9 +43,11 @@ pub fn History.new(take start: Map<J.Key, J.Value> = Map()) -> History<J> {
 // that hands out actions to be performed.
 pub fn History.run(edit self, take job: J) -> Receipt<J> {
   claim result.id == old @entries.size and identical(@start, old @start)
-  claim @entries
-    == old @entries
-      + [Entry { job: old job, outcome: execute(old job, old @state), issued: result.actions }]
+  claim identical(
+    @entries,
+    old @entries
+      + [Entry { job: old job, outcome: execute(old job, old @state), issued: result.actions }],
+  )
   claim result.status == @entries[result.id].outcome.status
   claim result.writes == @entries[result.id].outcome.writes
   claim result.actions == @entries[result.id].outcome.actions

@@ -64,7 +64,10 @@ pub fn History.repair(edit self, amendments: [Amendment<J>]) -> Report<J> fails 
     }
   }
 
-  claim if succeeds { @entries == with_revisions(before, result.revisions) }
+  claim if succeeds {
+    identical(@entries, with_revisions(before, result.revisions))
+  }
+
   claim if succeeds { are_corrections(result.corrections, old @state, @state) }
   claim if succeeds { are_notices(result.notices, before, @entries) }
   claim if succeeds { identical(result, (old self).preview(amendments)) }
@@ -80,7 +83,7 @@ pub fn History.repair(edit self, amendments: [Amendment<J>]) -> Report<J> fails 
 
 fn install<J: Job>(edit entries: List<Entry<J>>, revisions: Map<Int, Revision<J>>) {
   proved require every id, _ in revisions { 0 <= id < entries.size }
-  claim entries == with_revisions(old entries, revisions)
+  claim identical(entries, with_revisions(old entries, revisions))
 
   for id, revision in revisions { entries[id] = revision.after }
 }
@@ -142,7 +145,10 @@ fn History.plan(self, replacements: Map<Int, J?>) -> Plan<J> {
   for id, entry in @entries {
     invariant every other, _ in revisions { 0 <= other < id }
     invariant done.size == id and every i in 0..id {
-      done[i] == if revisions.get(i) is some(revision) { revision.after } else { @entries[i] }
+      identical(
+        done[i],
+        if revisions.get(i) is some(revision) { revision.after } else { @entries[i] },
+      )
     }
 
     invariant all_reads_hold(@start, done) and is_state_after(state, @start, done)
@@ -161,7 +167,7 @@ fn History.plan(self, replacements: Map<Int, J?>) -> Plan<J> {
     }
   }
 
-  prove done == with_revisions(@entries, revisions)
+  prove identical(done, with_revisions(@entries, revisions))
 
   corrections = differences<J>(@state, state)
   notices = notices_for(revisions)

@@ -54,7 +54,7 @@ pub spec fn with_revisions<J: Job>(
 ) -> [Entry<J>] {
   claim result.size == entries.size
   claim every id, entry in entries {
-    result[id] == if revisions.get(id) is some(revision) { revision.after } else { entry }
+    identical(result[id], if revisions.get(id) is some(revision) { revision.after } else { entry })
   }
 
   last = entries.last() else return []
@@ -90,13 +90,13 @@ pub spec fn follows_amendments<J: Job>(
 ) -> Bool {
   is_struck = after.outcome.status is :struck
   if not is_amended(id, amendments) {
-    return after.job == before.job and is_struck == (before.outcome.status is :struck)
+    return identical(after.job, before.job) and is_struck == (before.outcome.status is :struck)
   }
 
   every amendment in amendments {
     match amendment {
-      :strike(target) => target != id or (is_struck and after.job == before.job)
-      :replace(target, job) => target != id or (not is_struck and after.job == job)
+      :strike(target) => target != id or (is_struck and identical(after.job, before.job))
+      :replace(target, job) => target != id or (not is_struck and identical(after.job, job))
     }
   }
 }
@@ -157,7 +157,7 @@ spec fn indexes<J: Job>(replacements: Map<Int, J?>, amendments: [Amendment<J>]) 
     and every amendment in amendments {
       match amendment {
         :strike(id) => replacements.get(id) is some(none)
-        :replace(id, job) => replacements.get(id) is some(some(found)) and found == job
+        :replace(id, job) => replacements.get(id) is some(some(found)) and identical(found, job)
       }
     }
 }
@@ -172,10 +172,11 @@ spec fn is_right_revision<J: Job>(
 ) -> Bool {
   revision = found else return amended is none and reads_hold(entry, start, earlier)
   is_struck = revision.after.outcome.status is :struck
-  revision.before == entry and revision.after.issued == entry.issued and match amended {
-    some(none) => is_struck and revision.after.job == entry.job
-    some(some(job)) => not is_struck and revision.after.job == job
-    none =>
-      not is_struck and revision.after.job == entry.job and not reads_hold(entry, start, earlier)
+  identical(revision.before, entry) and revision.after.issued == entry.issued and match amended {
+    some(none) => is_struck and identical(revision.after.job, entry.job)
+    some(some(job)) => not is_struck and identical(revision.after.job, job)
+    none => not is_struck
+      and identical(revision.after.job, entry.job)
+      and not reads_hold(entry, start, earlier)
   }
 }

@@ -16,7 +16,7 @@ pub fn History.restore(take start: Map<J.Key, J.Value>, take entries: List<Entry
     fails Inconsistent {
   claim succeeds == all_reads_hold(old start, old entries)
   claim if succeeds {
-    result.entries == old entries and identical(result.start, old start)
+    identical(result.entries, old entries) and identical(result.start, old start)
   }
 
   var state = start
