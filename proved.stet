@@ -1,6 +1,56 @@
 // Proofs that need a particular type of job. Importers don't get this module.
 
-import ./repair { Amendment, History, Job, Transaction }
+import ./repair {
+  Amendment, History, Job, Transaction, are_genuine, depends_only_on_reads, gives,
+  history_is_full_replay, is_state_after, replays_as_recorded,
+}
+import ./proofs/table_job { TableJob, table_job_depends_only_on_reads }
+
+pub type Step = run(TableJob) | repair(List<Amendment<TableJob>>) | restore
+
+// Whatever is run, repaired, rejected or restored, the state is that of a full replay.
+pub fn history_after(start: Map<Int, Int>, steps: [Step]) -> History<TableJob> {
+  claim succeeds and result.state == replayed(result).state
+
+  var history = History<TableJob>.new(start)
+  for step in steps {
+    invariant are_genuine(history.entries)
+
+    match step {
+      :run(job) => _ = history.run(job)
+      :repair(amendments) => _ = history.repair(amendments) catch _ { continue }
+      :restore => history = History.restore(copy history.start, copy history.entries)
+    }
+  }
+
+  history
+}
+
+// Runs every job that isn't struck out in a new history, and uses none of their recorded reads or
+// writes.
+pub fn replayed(history: History<TableJob>) -> History<TableJob> {
+  proved require are_genuine(history.entries)
+  claim result.state == history.state
+
+  prove every entry in history.entries { depends_only_on_reads(entry.job) } by {
+    table_job_depends_only_on_reads(entry.job)
+  }
+
+  proof history_is_full_replay(history)
+
+  var replay = History<TableJob>.new(history.start)
+  for id, entry in history.entries {
+    invariant is_state_after(replay.state, history.start, history.entries[..id])
+
+    prove replays_as_recorded(history, id)
+    if entry.outcome.status is not :struck {
+      prove gives(entry.job, replay.state, entry.outcome)
+      _ = replay.run(entry.job)
+    }
+  }
+
+  replay
+}
 
 // A job's inputs may hold floats and Maps, for which `==` doesn't mean "the same".
 pub data LoadRates { rates: Map<Text, F64> }

@@ -9,6 +9,10 @@ pub spec data Recording<J: Job> {
   actions: List<J.Action>,
 }
 
+pub spec fn Recording.empty() -> Recording<J> {
+  Recording { keys_read: [], writes: SpecMap(), actions: [] }
+}
+
 pub spec fn Transaction.recording(self) -> Recording<J> {
   Recording { keys_read: @keys_read.keys(), writes: SpecMap.of(@writes), actions: @actions }
 }

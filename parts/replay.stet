@@ -19,9 +19,9 @@ pub spec fn are_genuine<J: Job>(entries: [Entry<J>]) -> Bool {
   every entry in entries { is_genuine(entry) }
 }
 
-// Whether a job does the same in any other state that has the values it read. This is the one thing
-// that isn't proved. It rests on `Job.run` having no ports, and on `Transaction.get` recording
-// every read.
+// Whether a job does the same in any other state that has the values it read. proofs/table_job.stet
+// proves this of any table of calls. That other code acts like a table rests on `Job.run` having no
+// ports.
 pub spec fn depends_only_on_reads<J: Job>(job: J) -> Bool {
   every first: Map<J.Key, J.Value> {
     every other: Map<J.Key, J.Value> {
