@@ -1,7 +1,8 @@
-// Proofs that need a particular type of job. Importers don't get this module.
+// Laws about several calls, and proofs that need a particular type of job. Importers don't get this
+// module.
 
 import ./repair {
-  Amendment, History, Job, Transaction, are_genuine, depends_only_on_reads, gives,
+  Amendment, History, Job, Notice, Transaction, are_genuine, depends_only_on_reads, gives,
   history_is_full_replay, is_state_after, replays_as_recorded,
 }
 import ./proofs/table_job { TableJob, table_job_depends_only_on_reads }
@@ -52,6 +53,18 @@ pub fn replayed(history: History<TableJob>) -> History<TableJob> {
   replay
 }
 
+// Someone who follows a notice ends up having done just what is due. They never undo what wasn't
+// done, or undo an action only to perform it again.
+pub proof fn following_a_notice_settles_it<J: Job>(notice: Notice<J>, action: J.Action) {
+  spec done = notice.due_before.count_of(action)
+  spec undone = notice.no_longer_due().count_of(action)
+  spec performed = notice.newly_due().count_of(action)
+
+  claim done - undone + performed == notice.due_now.count_of(action)
+  claim undone <= done
+  claim undone == 0 or performed == 0
+}
+
 // A job's inputs may hold floats and Maps, for which `==` doesn't mean "the same".
 pub data LoadRates { rates: Map<Text, F64> }
 
@@ -73,6 +86,9 @@ pub fn use_every_call(
 ) {
   _ = history.run(job)
   _ = history.preview(amendments)
-  _ = history.repair(amendments)
+  for notice in history.repair(amendments).notices {
+    _ = notice.no_longer_due() + notice.newly_due()
+  }
+
   _ = History.restore(history.start, history.entries)
 }

@@ -14,10 +14,22 @@ pub data Notice<J: Job> {
 
 // The actions that a person may have to undo. This and `newly_due` are measured from the job's
 // previous notice and not from `issued`, so that two notices never ask for the same refund.
-pub fn Notice.no_longer_due(self) -> List<J.Action> { unmatched(@due_before, @due_now) }
+pub fn Notice.no_longer_due(self) -> List<J.Action> {
+  claim every action: J.Action {
+    result.count_of(action) == max(@due_before.count_of(action) - @due_now.count_of(action), 0)
+  }
+
+  unmatched(@due_before, @due_now)
+}
 
 // The actions that a person may have to perform.
-pub fn Notice.newly_due(self) -> List<J.Action> { unmatched(@due_now, @due_before) }
+pub fn Notice.newly_due(self) -> List<J.Action> {
+  claim every action: J.Action {
+    result.count_of(action) == max(@due_now.count_of(action) - @due_before.count_of(action), 0)
+  }
+
+  unmatched(@due_now, @due_before)
+}
 
 fn notices_for<J: Job>(revisions: Map<Int, Revision<J>>) -> List<Notice<J>> {
   claim every at, notice in result {
@@ -48,9 +60,23 @@ fn notices_for<J: Job>(revisions: Map<Int, Revision<J>>) -> List<Notice<J>> {
 
 // Returns what's left of `items` when each of `others` has canceled one that equals it.
 fn unmatched<T: Key + Owned + Copy>(items: [T], others: [T]) -> List<T> {
+  claim every value: T {
+    result.count_of(value) == max(items.count_of(value) - others.count_of(value), 0)
+  }
+
   var counts = Map<T, Int>(), left = List<T>()
-  for other in others { counts.increment(other) }
-  for item in items {
+  for at, other in others {
+    invariant every value: T { (counts.get(value) else 0) == others[..at].count_of(value) }
+
+    counts.increment(other)
+  }
+
+  for at, item in items {
+    invariant every value: T {
+      surplus = items[..at].count_of(value) - others.count_of(value)
+      left.count_of(value) == max(surplus, 0) and (counts.get(value) else 0) == max(-surplus, 0)
+    }
+
     edit count = counts.get_or_insert(item, 0)
     if count > 0 { count -= 1 } else { left.push(item) }
   }
