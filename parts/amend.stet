@@ -39,6 +39,9 @@ type Plan<J: Job> { report: Report<J>, state: Map<J.Key, J.Value> }
 
 // Returns what `repair` would, and leaves the history as it is.
 pub fn History.preview(self, amendments: [Amendment<J>]) -> Report<J> fails BadAmendment {
+  claim succeeds == are_valid(amendments, @entries.size)
+  claim if fails problem { is_problem_with(problem, amendments, @entries.size) }
+
   @plan(replacements_by_id(amendments, @entries.size)).report
 }
 
@@ -48,6 +51,7 @@ pub fn History.repair(edit self, amendments: [Amendment<J>]) -> Report<J> fails 
   spec before = old @entries
 
   claim succeeds == are_valid(amendments, before.size)
+  claim if fails problem { is_problem_with(problem, amendments, before.size) }
   claim if fails { identical(self, old self) }
   claim identical(@start, old @start) and @entries.size == before.size
   claim every id, entry in before { @entries[id].issued == entry.issued }
@@ -91,6 +95,7 @@ fn install<J: Job>(edit entries: List<Entry<J>>, revisions: Map<Int, Revision<J>
 // Returns the job that is to take each amended one's place, or none if it's struck out.
 fn replacements_by_id<J: Job>(amendments: [Amendment<J>], job_count: Int) -> Map<Int, J?> {
   claim succeeds == are_valid(amendments, job_count)
+  claim if fails problem { is_problem_with(problem, amendments, job_count) }
   claim if succeeds { indexes(result, amendments) }
 
   var replacements = Map<Int, J?>()

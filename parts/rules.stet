@@ -81,6 +81,20 @@ pub spec fn are_valid<J: Job>(amendments: [Amendment<J>], job_count: Int) -> Boo
   }
 }
 
+// Whether what a rejection says is true of these amendments.
+pub spec fn is_problem_with<J: Job>(
+  problem: BadAmendment,
+  amendments: [Amendment<J>],
+  job_count: Int,
+) -> Bool {
+  match problem {
+    :unknown_job(id) => is_amended(id, amendments) and not 0 <= id < job_count
+    :amended_twice(id) => any at, amendment in amendments {
+      amendment.is_about(id) and is_amended(id, amendments[..at])
+    }
+  }
+}
+
 // Whether `after` has the job that the amendments put at this id, or else the one that was there.
 pub spec fn follows_amendments<J: Job>(
   id: Int,

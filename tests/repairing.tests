@@ -95,5 +95,13 @@ test "a batch with a bad amendment is rejected whole" {
   expect history.entries == entries and history.state == state_of([("rate", 9), ("ann", 90)])
 }
 
+test "a preview is rejected as the repair would be, and names the job at fault" {
+  history = history_of([:set("rate", 9), :sell("ann", 10)])
+  expect history.preview([:strike(0), :replace(2, :pick_fee)]) fails :unknown_job(2)
+  expect history.preview([:strike(-1)]) fails :unknown_job(-1)
+  expect history.preview([:strike(1), :strike(0), :strike(1)]) fails :amended_twice(1)
+  expect history_of([]).preview([:strike(0)]) fails :unknown_job(0)
+}
+
 expect "{BadAmendment.unknown_job(7)}" == "there is no job 7"
 expect "{BadAmendment.amended_twice(7)}" == "job 7 is amended twice"
