@@ -67,6 +67,11 @@ fn main() {
   second = timed("replace every rate", () => history.repair(every_rate))
   confirm_sizes(second, revisions: job_count, corrections: 1 + 99_900, notices: 999_000)
 
+  // The 999 sales that already had a notice are refunded at the rate that it gave them.
+  refunds = second.notices.sum(notice => notice.no_longer_due().sum())
+  confirm("refunds", refunds, 3 * 999 + 2 * (999_000 - 999))
+  confirm("new charges", second.notices.sum(notice => notice.newly_due().sum()), 5 * 999_000)
+
   loaded = timed("save and load", () => json.decode<History<Trade>>(json.encode(history)))
   confirm("the rate plus the balances", loaded.state.values().sum(), 5 + 5 * 999_000)
 }
