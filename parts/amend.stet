@@ -72,6 +72,15 @@ pub fn History.repair(edit self, amendments: [Amendment<J>]) -> Report<J> fails 
     identical(@entries, with_revisions(before, result.revisions))
   }
 
+  // Each revision has the old record, and says truly why it was made.
+  claim if succeeds {
+    every id, revision in result.revisions {
+      0 <= id < before.size
+        and identical(revision.before, before[id])
+        and has_right_cause(revision, is_amended(id, amendments), @start, @entries[..id])
+    }
+  }
+
   claim if succeeds { are_corrections(result.corrections, old @state, @state) }
   claim if succeeds { are_notices(result.notices, before, @entries) }
   claim if succeeds { identical(result, (old self).preview(amendments)) }

@@ -115,6 +115,36 @@ pub spec fn follows_amendments<J: Job>(
   }
 }
 
+// Whether a revision is put down to its amendment, or if it had none, to its first stale read.
+pub spec fn has_right_cause<J: Job>(
+  revision: Revision<J>,
+  was_amended: Bool,
+  start: Map<J.Key, J.Value>,
+  earlier: [Entry<J>],
+) -> Bool {
+  match revision.cause {
+    :struck => was_amended and revision.after.outcome.status is :struck
+    :replaced => was_amended and revision.after.outcome.status is not :struck
+    :stale_read(change) =>
+      not was_amended and is_first_stale_read(change, revision.before.outcome.reads, start, earlier)
+  }
+}
+
+pub spec fn is_first_stale_read<J: Job>(
+  change: Change<J>,
+  reads: [Cell<J>],
+  start: Map<J.Key, J.Value>,
+  earlier: [Entry<J>],
+) -> Bool {
+  change.after == value_after(start, earlier, change.key)
+    and change.before != change.after
+    and any at, cell in reads {
+      cell.key == change.key
+        and cell.value == change.before
+        and every i in 0..at { reads[i].value == value_after(start, earlier, reads[i].key) }
+    }
+}
+
 // Whether `changes` has each key that differs between the two states, once, and nothing else.
 pub spec fn are_corrections<J: Job>(
   changes: [Change<J>],
@@ -185,6 +215,8 @@ spec fn is_right_revision<J: Job>(
   earlier: [Entry<J>],
 ) -> Bool {
   revision = found else return amended is none and reads_hold(entry, start, earlier)
+  if not has_right_cause(revision, amended is not none, start, earlier) { return false }
+
   is_struck = revision.after.outcome.status is :struck
   identical(revision.before, entry) and revision.after.issued == entry.issued and match amended {
     some(none) => is_struck and identical(revision.after.job, entry.job)

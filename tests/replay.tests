@@ -2,7 +2,7 @@
 // small programs, whose reads, writes, actions and refusals all depend on the values that they see.
 
 import random
-import repair { Amendment, History, Job, Refusal, Report, Transaction }
+import repair { Amendment, Cause, Change, History, Job, Refusal, Report, Transaction }
 
 // With so few keys and values, jobs often meet, and often write the value that was already there.
 type Digit = Int where 0 <= it <= 3
@@ -127,21 +127,34 @@ fn check_repair(edit history: History<Program>, edit model: Model, amended: Map<
   after = model.replay()
 
   amendments = amended.map(amendment)
+  entries_before = history.entries
   preview = history.preview(amendments)
   report = history.repair(amendments)
   expect report == preview
   expect corrected(before.state, report) == after.state
 
-  var revised = List<Int>(), notices = List<(Int, List<Int>, List<Int>, List<Int>)>()
+  var causes = List<(Int, Cause<Program>)>()
+  var notices = List<(Int, List<Int>, List<Int>, List<Int>)>()
   for id, was in before.runs {
     now = after.runs[id]
-    is_stale = was.keys_read.any(key => was.seen.get(key) != now.seen.get(key))
-    if amended.has(id) or is_stale { revised.push(id) }
+    if cause_to_revise(amended.get(id), was, now) is some(cause) { causes.push((id, cause)) }
     if was.sent != now.sent { notices.push((id, model.issued[id], was.sent, now.sent)) }
   }
 
-  expect report.revisions.keys() == revised
+  expect report.revisions.map((id, revision) => (id, revision.cause)) == causes
   expect report.notices.map(n => (n.id, n.issued, n.due_before, n.due_now)) == notices
+  for id, revision in report.revisions {
+    expect revision.before == entries_before[id] and revision.after == history.entries[id]
+  }
+}
+
+fn cause_to_revise(amended: Program??, was: Run, now: Run) -> Cause<Program>? {
+  if amended is some(job) {
+    return if job is none { :struck } else { :replaced }
+  }
+
+  stale = try was.keys_read.keys().first_where(key => was.seen.get(key) != now.seen.get(key))
+  :stale_read(Change { key: stale, before: was.seen.get(stale), after: now.seen.get(stale) })
 }
 
 fn amendment(id: Int, job: Program?) -> Amendment<Program> {
