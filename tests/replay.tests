@@ -1,8 +1,12 @@
 // Compares the package with a model that replays the whole history after every step. The jobs are
 // small programs, whose reads, writes, actions and refusals all depend on the values that they see.
 
+import bytes { Bytes }
+import json { Json }
 import random
-import repair { Amendment, Cause, Change, History, Job, Refusal, Report, Transaction }
+import repair {
+  Amendment, BadAmendment, Cause, Change, Entry, History, Job, Refusal, Report, Transaction,
+}
 
 // With so few keys and values, jobs often meet, and often write the value that was already there.
 type Digit = Int where 0 <= it <= 3
@@ -19,6 +23,8 @@ type Instruction =
   | refuse_if(Digit)
 
 data Program { instructions: List<Instruction> }
+
+Program is Json, Bytes
 
 // An absent key reads as this, so that a program can tell it from any value.
 const absent = 4
@@ -97,8 +103,23 @@ fn Model.replay(self) -> Replay {
   Replay { runs, state }
 }
 
-// A number picks one of the jobs that have been run so far.
-type Step = run(Program) | amend(List<(u8, Program?)>)
+// The number picks one of the jobs that have been run so far.
+type Pick = (u8, Program?)
+
+fn Model.picked(self, picks: [Pick]) -> Map<Int, Program?> {
+  if @jobs.is_empty() { return Map() }
+  Map.of(picks, ((pick, job)) => (Int(pick) % @jobs.size, job))
+}
+
+type BadId = negative | past_the_end | repeated
+type Format = json | bytes | json_entries
+
+type Step =
+  | run(Program)
+  | amend(List<Pick>)
+  // A batch with one more amendment, whose number says where in the batch it goes.
+  | amend_badly(List<Pick>, BadId, Pick)
+  | save_and_restore(Format)
 
 fn check_steps(start: Map<Int, Int>, steps: [Step]) {
   var history = History<Program>.new(start), model = Model { start }
@@ -110,9 +131,13 @@ fn check_steps(start: Map<Int, Int>, steps: [Step]) {
         expect history.run(program).actions == sent
         model.issued.push(sent)
       }
-      :amend(picks) => if not model.jobs.is_empty() {
-        amended = Map.of(picks, ((pick, job)) => (Int(pick) % model.jobs.size, job))
-        check_repair(edit history, edit model, amended)
+      :amend(picks) => check_repair(edit history, edit model, model.picked(picks))
+      :amend_badly(picks, bad_id, extra) =>
+        check_rejection(edit history, model.picked(picks), bad_id, extra)
+      :save_and_restore(format) => {
+        loaded = saved_and_restored(history, format)
+        expect_same(loaded, history)
+        history = loaded
       }
     }
 
@@ -157,6 +182,47 @@ fn cause_to_revise(amended: Program??, was: Run, now: Run) -> Cause<Program>? {
   :stale_read(Change { key: stale, before: was.seen.get(stale), after: now.seen.get(stale) })
 }
 
+fn check_rejection(
+  edit history: History<Program>,
+  amended: Map<Int, Program?>,
+  bad_id: BadId,
+  extra: Pick,
+) {
+  (place, job) = extra
+  id = match bad_id {
+    :negative => -1
+    :repeated if not amended.is_empty() => amended.keys()[Int(place) % amended.size]
+    :repeated | :past_the_end => history.entries.size
+  }
+
+  var amendments = amended.map(amendment)
+  amendments.insert(Int(place) % (amended.size + 1), amendment(id, job))
+  problem: BadAmendment = if amended.has(id) { :amended_twice(id) } else { :unknown_job(id) }
+
+  before = history
+  expect history.preview(amendments) fails problem
+  expect history.repair(amendments) fails problem
+  expect_same(history, before)
+}
+
+fn saved_and_restored(history: History<Program>, format: Format) -> History<Program> {
+  match format {
+    :json => json.decode<History<Program>>(json.encode(history))
+    :bytes =>
+      bytes.try_decode<History<Program>>(bytes.encode(history)) else panic("it was just saved")
+    :json_entries => History.restore(
+      history.start,
+      history.entries.map(entry => json.decode<Entry<Program>>(json.encode(entry))),
+    )
+  }
+}
+
+fn expect_same(history: History<Program>, other: History<Program>) {
+  expect history.start == other.start
+  expect history.entries == other.entries
+  expect history.state == other.state
+}
+
 fn amendment(id: Int, job: Program?) -> Amendment<Program> {
   if job is some(program) { :replace(id, program) } else { :strike(id) }
 }
@@ -189,12 +255,24 @@ test "a long history that's repaired many times agrees with a full replay" (seed
     } else {
       steps.push(:amend(List.filled_by(1 + rng.below(3), _ => random_pick(edit rng))))
     }
+
+    if rng.below(8) == 0 { steps.push(random_interruption(edit rng)) }
   }
 
   check_steps(Map(), steps)
 }
 
-fn random_pick(edit rng: random.Rng) -> (u8, Program?) {
+// A step that has to leave the history as it is.
+fn random_interruption(edit rng: random.Rng) -> Step {
+  if rng.below(2) == 0 {
+    return :save_and_restore(Format.all[rng.below(Format.all.size)])
+  }
+
+  picks = List.filled_by(rng.below(4), _ => random_pick(edit rng))
+  :amend_badly(picks, BadId.all[rng.below(BadId.all.size)], random_pick(edit rng))
+}
+
+fn random_pick(edit rng: random.Rng) -> Pick {
   pick = u8(rng.below(256))
   if rng.below(2) == 0 { (pick, none) } else { (pick, random_program(edit rng)) }
 }
