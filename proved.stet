@@ -2,8 +2,8 @@
 // module.
 
 import ./repair {
-  Amendment, History, Job, Notice, Transaction, are_genuine, depends_only_on_reads, gives,
-  history_is_full_replay, is_state_after, replays_as_recorded,
+  Amendment, History, Job, Notice, Report, Transaction, Entry, are_genuine, depends_only_on_reads,
+  gives, history_is_full_replay, is_state_after, replays_as_recorded,
 }
 import ./proofs/table_job { TableJob, table_job_depends_only_on_reads }
 
@@ -51,6 +51,45 @@ pub fn replayed(history: History<TableJob>) -> History<TableJob> {
   }
 
   replay
+}
+
+// How many jobs a report says were replaced, or rerun for a stale read.
+pub spec fn reported_runs(report: Report<TableJob>) -> Int {
+  report.revisions.values().count(revision => revision.cause is not :struck)
+}
+
+// A job's code is called just as often as the report says. The prover can only count those calls
+// for a job type that it knows, which is why these claims aren't on History's methods.
+pub fn counted_repair(
+  edit history: History<TableJob>,
+  amendments: [Amendment<TableJob>],
+) -> Report<TableJob> {
+  claim if succeeds { TableJob.run.calls.size == reported_runs(result) }
+  claim if fails { TableJob.run never called }
+
+  history.repair(amendments)
+}
+
+pub fn counted_preview(
+  history: History<TableJob>,
+  amendments: [Amendment<TableJob>],
+) -> Report<TableJob> {
+  claim if succeeds { TableJob.run.calls.size == reported_runs(result) }
+  claim if fails { TableJob.run never called }
+
+  history.preview(amendments)
+}
+
+pub fn counted_run(edit history: History<TableJob>, job: TableJob) {
+  claim TableJob.run.calls.size == 1
+
+  _ = history.run(job)
+}
+
+pub fn counted_restore(start: Map<Int, Int>, entries: List<Entry<TableJob>>) -> History<TableJob> {
+  claim TableJob.run never called
+
+  History.restore(start, entries)
 }
 
 // Someone who follows a notice ends up having done just what is due. They never undo what wasn't
