@@ -22,7 +22,9 @@ type Instruction =
   | stop_if(Digit)
   | refuse_if(Digit)
 
-data Program { instructions: List<Instruction> }
+// A tripwire stands in for a job that mustn't be run, so none is generated.
+data Program { instructions: List<Instruction>, is_tripwire: Bool = false }
+type Runnable = Program where not it.is_tripwire
 
 Program is Json, Bytes
 
@@ -35,6 +37,10 @@ Program is Job {
   Action = Int
 
   fn run(self, edit tx: Transaction<Program>) {
+    if @is_tripwire {
+      panic("this job was run, though nothing that it read had changed")
+    }
+
     var register = 0
     for instruction in @instructions {
       match instruction {
@@ -104,7 +110,7 @@ fn Model.replay(self) -> Replay {
 }
 
 // The number picks one of the jobs that have been run so far.
-type Pick = (u8, Program?)
+type Pick = (u8, Runnable?)
 
 fn Model.picked(self, picks: [Pick]) -> Map<Int, Program?> {
   if @jobs.is_empty() { return Map() }
@@ -115,7 +121,7 @@ type BadId = negative | past_the_end | repeated
 type Format = json | bytes | json_entries
 
 type Step =
-  | run(Program)
+  | run(Runnable)
   | amend(List<Pick>)
   // A batch with one more amendment, whose number says where in the batch it goes.
   | amend_badly(List<Pick>, BadId, Pick)
@@ -152,7 +158,7 @@ fn check_repair(edit history: History<Program>, edit model: Model, amended: Map<
   after = model.replay()
 
   amendments = amended.map(amendment)
-  entries_before = history.entries
+  history_before = history
   preview = history.preview(amendments)
   report = history.repair(amendments)
   expect report == preview
@@ -169,8 +175,26 @@ fn check_repair(edit history: History<Program>, edit model: Model, amended: Map<
   expect report.revisions.map((id, revision) => (id, revision.cause)) == causes
   expect report.notices.map(n => (n.id, n.issued, n.due_before, n.due_now)) == notices
   for id, revision in report.revisions {
-    expect revision.before == entries_before[id] and revision.after == history.entries[id]
+    expect revision.before == history_before.entries[id] and revision.after == history.entries[id]
   }
+
+  check_nothing_else_is_run(history_before, amendments, Map.of_pairs(causes))
+}
+
+// Makes the same repair with a tripwire in place of each job that the model has no cause to rerun.
+fn check_nothing_else_is_run(
+  history: History<Program>,
+  amendments: [Amendment<Program>],
+  causes: Map<Int, Cause<Program>>,
+) {
+  var entries = copy history.entries
+  for id, edit entry in entries {
+    entry.job.is_tripwire = causes.get(id) is not some(:stale_read(_))
+  }
+
+  var wired = History.restore(history.start, entries)
+  expect wired.preview(amendments).revisions.keys() == causes.keys()
+  expect wired.repair(amendments).revisions.keys() == causes.keys()
 }
 
 fn cause_to_revise(amended: Program??, was: Run, now: Run) -> Cause<Program>? {
@@ -277,7 +301,7 @@ fn random_pick(edit rng: random.Rng) -> Pick {
   if rng.below(2) == 0 { (pick, none) } else { (pick, random_program(edit rng)) }
 }
 
-fn random_program(edit rng: random.Rng) -> Program {
+fn random_program(edit rng: random.Rng) -> Runnable {
   Program { instructions: List.filled_by(6, _ => random_instruction(edit rng)) }
 }
 

@@ -1,6 +1,6 @@
 import bytes { Bytes }
 import json { Json }
-import repair { Cell, Entry, History, Inconsistent, Job, Outcome, Transaction }
+import repair { Entry, History, Inconsistent, Job, Transaction }
 import ./shop { ShopJob, history_of, state_of }
 
 // It has a struck job, a refusal, a removal, a read of an absent key and a wrongly issued action.
@@ -56,28 +56,6 @@ test "a history that lacks a job whose write was read is rejected" {
   var entries = copy history_of([:set("bo", 1), :set("rate", 2), :sell("ann", 10)]).entries
   entries.remove(1)
   expect History.restore(Map(), entries) fails Inconsistent { id: 1 }
-}
-
-// A job can't count its own runs, so this one shows a needless run by panicking.
-type Tripwire = set(Int) | trip
-
-Tripwire is Job {
-  Key = Int
-  Value = Int
-  Action = Int
-
-  fn run(self, edit tx: Transaction<Tripwire>) {
-    :set(value) = self else panic("this job was run, though nothing that it read had changed")
-    tx.put(0, value)
-  }
-}
-
-test "neither restoring nor repairing runs a job whose reads still hold" {
-  var history = History<Tripwire>.new()
-  for value in [1, 2] { _ = history.run(:set(value)) }
-  outcome = Outcome<Tripwire> { status: :committed, reads: [Cell { key: 0, value: 2 }] }
-  history = History.restore(Map(), history.entries + [Entry { job: :trip, outcome, issued: [] }])
-  expect history.repair([:strike(0), :replace(1, :set(2))]).revisions.keys() == [0, 1]
 }
 
 data Blank { key: Int }
