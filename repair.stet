@@ -30,6 +30,12 @@ pub type History<J: Job> {
   claim all_reads_hold(@start, @entries)
   claim is_state_after(@state, @start, @entries)
 
+  // No method, now or later, drops a job or changes the record of what it issued.
+  claim every pub method {
+    old @entries.size <= @entries.size
+      and every id, entry in old @entries { @entries[id].issued == entry.issued }
+  }
+
 // What the caller has to carry out for a new job. If it refused, there are no writes or actions.
 pub data Receipt<J: Job> { id: Int, status: Status, writes: List<Cell<J>>, actions: List<J.Action> }
 

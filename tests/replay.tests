@@ -5,7 +5,7 @@ import bytes { Bytes }
 import json { Json }
 import random
 import repair {
-  Amendment, BadAmendment, Cause, Change, Entry, History, Job, Refusal, Report, Transaction,
+  Amendment, BadAmendment, Cause, Change, Entry, History, Job, Notice, Refusal, Report, Transaction,
 }
 
 // With so few keys and values, jobs often meet, and often write the value that was already there.
@@ -98,7 +98,22 @@ fn interpret(program: Program, edit state: Map<Int, Int>) -> Run {
 }
 
 // A job that's struck out is none.
-type Model { start: Map<Int, Int>, jobs: List<Program?> = [], issued: List<List<Int>> = [] }
+type Model {
+  start: Map<Int, Int>,
+  jobs: List<Program?> = [],
+  issued: List<List<Int>> = [],
+  // Each job's actions that stand in the outside world, where a person follows every notice.
+  standing: List<List<Int>> = [],
+}
+
+fn Model.follow(edit self, notice: Notice<Program>) {
+  edit standing = @standing[notice.id]
+  for action in notice.no_longer_due() {
+    standing.remove(standing.find(action) else panic("asked to undo what wasn't done"))
+  }
+
+  standing.append(notice.newly_due())
+}
 
 fn Model.replay(self) -> Replay {
   var runs = List<Run>(), state = @start
@@ -136,6 +151,7 @@ fn check_steps(start: Map<Int, Int>, steps: [Step]) {
         sent = model.replay().runs[model.jobs.size - 1].sent
         expect history.run(program).actions == sent
         model.issued.push(sent)
+        model.standing.push(sent)
       }
       :amend(picks) => check_repair(edit history, edit model, model.picked(picks))
       :amend_badly(picks, bad_id, extra) =>
@@ -177,6 +193,9 @@ fn check_repair(edit history: History<Program>, edit model: Model, amended: Map<
   for id, revision in report.revisions {
     expect revision.before == history_before.entries[id] and revision.after == history.entries[id]
   }
+
+  for notice in report.notices { model.follow(notice) }
+  expect model.standing.map(actions => actions.sorted()) == after.runs.map(run => run.sent.sorted())
 
   check_nothing_else_is_run(history_before, amendments, Map.of_pairs(causes))
 }
