@@ -15,6 +15,14 @@ Inconsistent is Shown {
 pub fn History.restore(take start: Map<J.Key, J.Value>, take entries: List<Entry<J>>) -> History<J>
     fails Inconsistent {
   claim succeeds == all_reads_hold(old start, old entries)
+
+  // A rejection names the first job whose record can't be right.
+  claim if fails Inconsistent { id } {
+    0 <= id < old entries.size
+      and all_reads_hold(old start, (old entries)[..id])
+      and not reads_hold((old entries)[id], old start, (old entries)[..id])
+  }
+
   claim if succeeds {
     identical(result.entries, old entries) and identical(result.start, old start)
   }

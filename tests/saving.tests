@@ -58,6 +58,8 @@ test "a history that lacks a job whose write was read is rejected" {
   expect History.restore(Map(), entries) fails Inconsistent { id: 1 }
 }
 
+expect "{Inconsistent { id: 7 }}" == "job 7 read a value that the jobs before it didn't leave"
+
 data Blank { key: Int }
 
 Blank is Json, Bytes
