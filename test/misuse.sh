@@ -40,7 +40,13 @@ refused() {
 build Int 'tx.put(0, tx.get(1) else 0)'
 refused effect-not-allowed Int 'tx.put(0, 0); Console.print("paid")'
 refused effect-not-allowed Int 'tx.put(0, Clock.now().ms())'
+refused effect-not-allowed Int 'tx.put(0, Random.below(2))'
 refused "can't be copied" Int 'var peek = copy tx; tx.put(0, peek.get(1) else 0)'
 refused private-field Int 'tx.put(0, tx.state.size)'
+refused private-field Int 'tx.keys_read.clear()'
+refused private-field Int 'tx = Transaction { state: Map(), keys_read: Set(), writes: Map(), actions: [] }'
+refused proof-only-function Int 'tx.put(0, tx.base().size)'
+refused not-printable Int 'tx.request("{tx}")'
+refused unmet-trait 'Map<Int, Int>' 'tx.put(0, Map())'
 refused "it's a float" F64 'tx.put(0, -0.0)'
 rm -r tmp/misuse
