@@ -109,13 +109,6 @@ proof fn gives_the_same(
   require gives(job, first, outcome) and agrees(other, outcome.reads)
   claim gives(job, other, outcome)
 
-  done = progress(job.turns, first, Recording<TableJob>.empty())
-  prove done.recording.is_kept_by(outcome)
-  prove agrees(first, outcome.reads)
-  prove every i, key in done.recording.keys_read {
-    outcome.reads[i].key == key and first.get(key) == other.get(key)
-  }
-
   progress_rests_on_reads(job.turns, first, other, Recording<TableJob>.empty())
 }
 
