@@ -83,6 +83,23 @@ pub spec fn progress(
   }
 }
 
+// A job's outcome is what its table does on that state, and is a refusal exactly if it refused.
+pub proof fn outcome_follows_table(
+  job: TableJob,
+  state: Map<Int, Int>,
+  outcome: Outcome<TableJob>,
+) {
+  require gives(job, state, outcome)
+
+  spec done = progress(job.turns, state, Recording<TableJob>.empty())
+  claim done.recording.is_kept_by(outcome)
+  claim if job.refusals.get(done.answers) is some(reason) {
+    outcome.status == :refused(reason) and outcome.writes.is_empty() and outcome.actions.is_empty()
+  } else {
+    outcome.status is :committed
+  }
+}
+
 proof fn progress_rests_on_reads(
   turns: [Map<Answers, Call>],
   first: Map<Int, Int>,
