@@ -86,31 +86,61 @@ all takes about half a second, and the script peaks at 1 GB.
 
 ## What's proved
 
-These hold for the calls that return. If a job panics, so does the call that ran it.
+These hold for any type of job, and for the calls that return. The package's own indexes and sums
+can't panic, but if a job panics, so does the call that ran it.
 
 - After every run, repair or restore, each job's recorded reads are the values that the jobs before
-  it left, and the state is the result of all the recorded writes.
+  it left, and the state is the result of all the recorded writes. A restore is rejected exactly if
+  some job's reads aren't, and names the first such job.
+- `get` returns the job's own latest write to that key, or else the state's value, and then records
+  the read. `put`, `remove` and `request` record just what they're given, and none of the four
+  forgets a read. Every recorded read reaches the job's outcome, even if it refuses. If it commits,
+  so do its actions and its last write to each key.
 - A repair makes the amendments that you asked for, and leaves the other jobs' inputs alone.
-- The result is a full replay: each job that isn't struck out, run on what the jobs before it left,
-  does just what its record says. **This assumes** that a job's outcome depends only on its inputs
-  and its recorded reads, and that a restored history's records came from the same job code.
 - A job is revised exactly if you amended it or a value that it read turns out different. All other
-  records stay as they were.
+  records stay as they were. A revision has the old and new records, and its `cause` is your
+  amendment, or else the first read that turned out different, with both of its values.
 - The corrections have each key whose present value changes, once, with the right values before and
   after, and no other key.
-- There is one notice for each job whose list of actions changes, and for no other. No repair
-  changes the record of what was issued.
-- A repair is rejected exactly if an id is unknown or is given twice, and then changes nothing. One
-  that succeeds returns what a preview would have.
+- There is one notice for each job whose list of actions changes, and for no other. No call changes
+  the record of what an earlier job issued.
+- Undoing `no_longer_due` and performing `newly_due` takes a person from `due_before` to just
+  `due_now`, counting equal actions one by one. They're never asked to undo what wasn't due, or to
+  undo an action and perform it again in one notice.
+- A repair or a preview is rejected exactly if an id is unknown or is given twice, and names such an
+  id. A rejected repair changes nothing, and one that succeeds returns what a preview would have.
 
 The compiler rejects a job that uses a port, so a rerun can't perform an action.
 
+### Where the proofs stop
+
+The prover can't look inside your job's code. So these are proved for every *table job*, which looks
+up each of its calls, and whether to refuse, by the answers that it has had so far. Its keys, values
+and actions are Ints. See proved.stet and proofs/table_job.stet.
+
+- After any runs, repairs and restores of its own entries, a history's state equals a full replay of
+  its jobs that aren't struck out.
+- A repair or a preview calls job code once for each job that it reports as replaced or rerun, and
+  no more. `run` calls it once. A restore or a rejected batch never does.
+- A job is rolled back exactly if it refuses.
+
+For a job of your own type, it's proved that each job that isn't struck out, run on what the jobs
+before it left, does just what its record says. **That assumes two things:**
+
+- Your job acts like a table, so its outcome depends only on its inputs and on what `get` tells it.
+  This rests on the compiler, which gives it no ports and no other way to see the state.
+- A restored history's records came from the same job code. Nothing checks this.
+
 ## What's only tested
 
-- That a transaction records every read and shows a job its own writes, and that a refusal rolls
-  the job back. The first assumption above rests on this. Generated histories are compared with a
-  separate model that replays everything (tests/replay.tests).
-- That a job which isn't revised isn't called at all.
-- The order of a report's lists, a revision's `cause` and `before`, and `no_longer_due` and
-  `newly_due`.
-- Writing and reading JSON and bytes.
+- The three rules about table jobs, for jobs that are written as code. Generated histories are run,
+  repaired, given bad batches, saved and restored, and compared at each step with a separate model
+  that replays everything (tests/replay.tests). There and in tests/rerunning.tests, the jobs that
+  mustn't be rerun are swapped for ones that panic.
+- That the compiler rejects a job which uses a port, or copies or looks inside its transaction
+  (test/misuse.sh).
+- The order of a report's lists, and of `no_longer_due` and `newly_due`.
+- Writing and reading JSON and bytes, and the failures' messages.
+
+One rule is checked at run time, whenever you build or load an Outcome: only a committed job has
+writes or actions, and a struck one has no reads.

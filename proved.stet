@@ -1,5 +1,5 @@
-// Laws about several calls, and proofs that need a particular type of job. Importers don't get this
-// module.
+// Laws about several calls, and proofs that need a particular type of job. Callers can't import
+// this.
 
 import ./repair {
   Amendment, History, Job, Notice, Report, Transaction, Entry, are_genuine, depends_only_on_reads,
