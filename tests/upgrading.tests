@@ -1,50 +1,121 @@
 // A history outlives the release that saved it, and the caller's types change in the meantime.
+// Here the earlier release counted in dollars and numbered its accounts. The later one counts in
+// cents and names them, so its jobs, keys, values and actions all have an `upgrade`.
 
+import bytes { Anywhere, Bytes }
 import json { Json }
-import repair { History, Job, Transaction }
+import repair { Entry, History, Job, Transaction }
 
-// The earlier release took a price in dollars. Both keep the bank, and charge cards, in cents.
-data OldSale { price: u32 }
-
-OldSale is Json
+data OldAccount is Json, Bytes { id: u8 }
+data OldMoney is Json, Bytes { amount: i32 }
+data OldSale is Json, Bytes { account: OldAccount, price: u8 }
 
 OldSale is Job {
-  Key = Text
-  Value = Int
-  Action = Int
+  Key = OldAccount
+  Value = OldMoney
+  Action = OldMoney
 
   fn run(self, edit tx: Transaction<OldSale>) {
-    tx.put("bank", (tx.get("bank") else 0) + Int(@price) * 100)
-    tx.request(Int(@price) * 100)
+    tx.put(@account, OldMoney { amount: (tx.get(@account)?.amount else 0) + @price })
+    tx.request(OldMoney { amount: @price })
   }
 }
 
-data Sale { price: Int }
+data Account { id: Text }
+data Money { amount: Int }
+data Sale { account: Account, price: Int }
 
-Sale is Json {
+Account is Json, Bytes {
   version = 2
 
-  fn upgrade(take old: OldSale) -> Sale { Sale { price: Int(old.price) * 100 } }
+  fn upgrade(take old: OldAccount) -> Account { Account { id: "till {old.id}" } }
+}
+
+Money is Json, Bytes {
+  version = 2
+
+  fn upgrade(take old: OldMoney) -> Money { Money { amount: Int(old.amount) * 100 } }
+}
+
+Sale is Json, Bytes {
+  version = 2
+
+  fn upgrade(take old: OldSale) -> Sale { sale(old.account.id, old.price) }
 }
 
 Sale is Job {
-  Key = Text
-  Value = Int
-  Action = Int
+  Key = Account
+  Value = Money
+  Action = Money
 
   fn run(self, edit tx: Transaction<Sale>) {
-    tx.put("bank", (tx.get("bank") else 0) + @price)
-    tx.request(@price)
+    tx.put(@account, Money { amount: (tx.get(@account)?.amount else 0) + @price })
+    tx.request(Money { amount: @price })
+  }
+}
+
+fn sale(till: u8, dollars: u8) -> Sale {
+  Sale { account: Account { id: "till {till}" }, price: Int(dollars) * 100 }
+}
+
+type Till = u8 where it < 3
+
+// What happened in the shop, in dollars. Till 0 starts with the float.
+data Trading { float: u8, sales: List<(Till, u8)> }
+
+fn Trading.in_earlier_release(self) -> History<OldSale> {
+  start = Map.of_pairs([(OldAccount { id: 0 }, OldMoney { amount: @float })])
+  var history = History<OldSale>.new(start)
+  for (id, price) in @sales {
+    _ = history.run(OldSale { account: OldAccount { id }, price })
+  }
+
+  history
+}
+
+fn Trading.in_later_release(self) -> History<Sale> {
+  start = Map.of_pairs([(Account { id: "till 0" }, Money { amount: Int(@float) * 100 })])
+  var history = History<Sale>.new(start)
+  for (till, dollars) in @sales { _ = history.run(sale(till, dollars)) }
+  history
+}
+
+type Format = json | bytes
+
+fn Format.reload<Read: Json + Bytes<Anywhere> + Owned, Written: Json + Bytes<Anywhere>>(
+  self,
+  value: Written,
+) -> Read {
+  match self {
+    :json => json.decode_saved<Read>(json.encode(value))
+    :bytes => bytes.try_decode<Read>(bytes.encode(value)) else panic("it was just saved")
   }
 }
 
 test "a job that an earlier release saved is upgraded before it's rerun" {
-  var earlier = History<OldSale>.new()
-  _ = earlier.run(OldSale { price: 1 })
-  _ = earlier.run(OldSale { price: 3 })
-
+  earlier = Trading { float: 0, sales: [(0, 1), (0, 3)] }.in_earlier_release()
   var history = json.decode<History<Sale>>(json.encode(earlier))
   report = history.repair([:strike(0)])
-  expect history.state.get("bank") == 300
+  expect history.state.values() == [Money { amount: 300 }]
   expect report.notices.map(notice => notice.id) == [0]
+}
+
+fn expect_loads_as<J: Json + Bytes<Anywhere> + Job of Json + Bytes<Anywhere>>(
+  saved: History<J>,
+  wanted: History<Sale>,
+) {
+  for format in Format.all {
+    loaded: History<Sale> = format.reload(saved)
+    expect loaded.start == wanted.start and loaded.entries == wanted.entries
+    for id, entry in saved.entries {
+      loaded_entry: Entry<Sale> = format.reload(entry)
+      expect loaded_entry == wanted.entries[id]
+    }
+  }
+}
+
+test "what either release saved loads as if the later one had made it" (trading: Trading) {
+  later = trading.in_later_release()
+  expect_loads_as(trading.in_earlier_release(), later)
+  expect_loads_as(later, later)
 }
