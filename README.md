@@ -79,6 +79,10 @@ demo/main.stet is a longer example. Build and run it with
   the repaired history,** since each is handed out once. A History or a single Entry can be written
   with `json.encode` or `bytes.encode`, if your four types can. A repair changes only the entries in
   its `revisions`.
+- **Your types can change between releases,** by `stet doc HOW.migrate`, since they're saved with
+  their versions. `stet accept` then asks you to vouch for `History:same`. If you save a history
+  inside a record of your own, that record's line has to say `is_saved = true`. Whatever was saved
+  with no version is read as version 1.
 
 The history is held in memory, and a repair makes one pass over its records. In test/million.stet,
 which has a million small jobs, a repair that reruns 10,000 takes about 50 ms. One that reruns them

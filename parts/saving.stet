@@ -41,10 +41,12 @@ pub fn History.restore(take start: Map<J.Key, J.Value>, take entries: List<Entry
 // The present state isn't saved, since it follows from these.
 pub data Saved<J: Job> { start: Map<J.Key, J.Value>, entries: List<Entry<J>> }
 
-Saved<J: Json + Job of Json> is Json
-Saved<J: Bytes<For> + Job of Bytes<For>> is Bytes
-Entry<J: Json + Job of Json> is Json
-Entry<J: Bytes<For> + Job of Bytes<For>> is Bytes
+// Only the outermost type can say `is_saved`. Without it, the caller's types would be written with
+// no versions, and an old job would be loaded without its `upgrade`.
+Saved<J: Json + Job of Json> is Json { is_saved = true }
+Saved<J: Bytes<For> + Job of Bytes<For>> is Bytes { is_saved = true }
+Entry<J: Json + Job of Json> is Json { is_saved = true }
+Entry<J: Bytes<For> + Job of Bytes<For>> is Bytes { is_saved = true }
 
 pub History<J> is StandIn {
   rejection = "must have only jobs that read what the jobs before them left"
