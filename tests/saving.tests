@@ -1,6 +1,6 @@
 import bytes { Bytes }
 import json { Json }
-import repair { Entry, History, Inconsistent, Job, Transaction }
+import repair { Entry, History, Inconsistent, Job, Notice, Transaction }
 import ./shop { ShopJob, history_of, state_of }
 
 // It has a struck job, a refusal, a removal, a read of an absent key and a wrongly issued action.
@@ -34,6 +34,12 @@ test "entries can be saved one at a time" {
   lines = history.entries.map(entry => json.encode(entry))
   restored = History.restore(history.start, lines.map(line => json.decode<Entry<ShopJob>>(line)))
   expect restored.entries == history.entries and restored.state == history.state
+}
+
+test "a repair's notices can be saved until someone has dealt with them" {
+  notices = eventful_history().preview([:strike(0)]).notices
+  expect notices.size == 1
+  expect json.decode<List<Notice<ShopJob>>>(json.encode(notices)) == notices
 }
 
 const saved = `{"start":{"ann":5},"entries":[{"job":{"withdraw":["ann",2]},"outcome":{"status":"committed","reads":[{"key":"ann","value":5}],"writes":[{"key":"ann","value":3}],"actions":[{"pay_out":2}]},"issued":[{"pay_out":2}]}]}`
