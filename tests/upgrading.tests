@@ -119,3 +119,27 @@ test "what either release saved loads as if the later one had made it" (trading:
   expect_loads_as(trading.in_earlier_release(), later)
   expect_loads_as(later, later)
 }
+
+fn expect_both_load<Old: Json + Bytes<Anywhere>, New: Json + Bytes<Anywhere> + Owned + Equal>(
+  earlier: Old,
+  later: New,
+) {
+  for format in Format.all {
+    upgraded: New = format.reload(earlier)
+    loaded: New = format.reload(later)
+    expect upgraded == later and loaded == later
+  }
+}
+
+test "all that a call hands out can be saved, whole or in parts" (trading: Trading, price: u8) {
+  var earlier = trading.in_earlier_release(), later = trading.in_later_release()
+  old_receipt = earlier.run(OldSale { account: OldAccount { id: 0 }, price })
+  expect_both_load(old_receipt, later.run(sale(0, price)))
+
+  old_report = earlier.repair([:strike(0)])
+  report = later.repair([:strike(0)])
+  expect_both_load(old_report, report)
+  expect_both_load(old_report.corrections, report.corrections)
+  expect_both_load(old_report.notices, report.notices)
+  expect_both_load(old_report.revisions, report.revisions)
+}
