@@ -1,4 +1,4 @@
-// Keeping a history from one run of a program to the next.
+// Keeping a history, and what it hands out, from one run of a program to the next.
 
 part of repair
 
@@ -47,6 +47,16 @@ Saved<J: Json + Job of Json> is Json { is_saved = true }
 Saved<J: Bytes<For> + Job of Bytes<For>> is Bytes { is_saved = true }
 Entry<J: Json + Job of Json> is Json { is_saved = true }
 Entry<J: Bytes<For> + Job of Bytes<For>> is Bytes { is_saved = true }
+Receipt<J: Json + Job of Json> is Json { is_saved = true }
+Receipt<J: Bytes<For> + Job of Bytes<For>> is Bytes { is_saved = true }
+Report<J: Json + Job of Json> is Json { is_saved = true }
+Report<J: Bytes<For> + Job of Bytes<For>> is Bytes { is_saved = true }
+Change<J: Json + Job of Json> is Json { is_saved = true }
+Change<J: Bytes<For> + Job of Bytes<For>> is Bytes { is_saved = true }
+Notice<J: Json + Job of Json> is Json { is_saved = true }
+Notice<J: Bytes<For> + Job of Bytes<For>> is Bytes { is_saved = true }
+Revision<J: Json + Job of Json> is Json { is_saved = true }
+Revision<J: Bytes<For> + Job of Bytes<For>> is Bytes { is_saved = true }
 
 pub History<J> is StandIn {
   rejection = "must have only jobs that read what the jobs before them left"
