@@ -1,14 +1,30 @@
 #!/bin/sh
-# The demo has to work in a program that has added the package, where the compiler is stricter than
-# it is in here.
+# Every example has to work in a program that has added the package, where the compiler is stricter
+# than it is in here.
 set -e
 package=$PWD
 folder=$(mktemp -d)
 trap 'rm -rf "$folder"' EXIT
 
-stet new "$folder/app" tool empty
+stet new "$folder/app" tool empty > /dev/null
 cd "$folder/app"
-stet add "$package" acme/repair
+stet add "$package" acme/repair > /dev/null
 
-sed 's|^import repair|import acme/repair|' "$package/demo/main.stet" > src/main.stet
-stet run src/main.stet
+# Runs the program on standard input, which has to print what's in the file `expected`.
+prints_as_expected() {
+  sed 's|^import repair|import acme/repair|' > src/main.stet
+  stet run src/main.stet > printed
+  diff expected printed
+}
+
+readme_block() {
+  sed -n '/^```'"$1"'$/,/^```$/p' "$package/README.md" | grep -v '^```'
+}
+
+readme_block text > expected
+readme_block stet | prints_as_expected
+
+for demo in "$package"/demo/*.stet; do
+  (cd "$package" && stet run "$demo") > expected
+  prints_as_expected < "$demo"
+done
