@@ -27,6 +27,18 @@ pub data Cell<J: Job> { key: J.Key, value: J.Value? }
 
 pub type Status = committed | refused(Text) | struck
 
+Status is Json, Bytes
+
+Status is Shown {
+  fn text(self) -> Text {
+    match self {
+      :committed => "committed"
+      :refused(reason) => "refused ({reason})"
+      :struck => "struck out"
+    }
+  }
+}
+
 // What one run of a job read, wrote and called for.
 pub data Outcome<J: Job> {
   status: Status,

@@ -1,4 +1,4 @@
-import repair { Cell, History, Receipt }
+import repair { Cell, History, Receipt, Status }
 import ./shop { ShopJob, history_of, state_of }
 
 test "a job sees the starting state, and its receipt says what to carry out" {
@@ -27,3 +27,7 @@ test "a job that refuses is recorded, and changes nothing" {
   expect history.entries[1].outcome.reads == [Cell { key: "ann", value: 5 }]
   expect history.state == state_of([("ann", 5)])
 }
+
+expect "{Status.committed}" == "committed"
+expect "{Status.refused("too little")}" == "refused (too little)"
+expect "{Status.struck}" == "struck out"
