@@ -78,7 +78,9 @@ demo/main.stet is a longer example. Build and run it with
 - **Save the history before you perform a receipt's actions, and save a report's notices along with
   the repaired history,** since each is handed out once. A History, an Entry, a Receipt, and a
   Report or any of its three parts can be written with `json.encode` or `bytes.encode`, if your four
-  types can. A repair changes only the entries in its `revisions`.
+  types can. Read JSON with `json.decode_saved`, since `json.decode` skips a damaged name, and a job
+  whose `reads` are skipped is never rerun. A repair changes only the entries in its `revisions`,
+  which have to be saved all or none.
 - **Your types can change between releases,** by `stet doc HOW.migrate`, since they're saved with
   their versions. `stet accept` then asks you to vouch for `History:same`. If you save a history
   inside a record of your own, that record's line has to say `is_saved = true`. Whatever was saved

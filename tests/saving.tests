@@ -1,4 +1,5 @@
 import bytes { Bytes }
+import codec
 import json { Json }
 import repair { Entry, History, Inconsistent, Job, Notice, Transaction }
 import ./shop { ShopJob, history_of, state_of }
@@ -49,6 +50,37 @@ test "the saved form stays as it is" {
   _ = history.run(:withdraw("ann", 2))
   expect json.encode(history) == saved
   expect json.decode<History<ShopJob>>(saved).state == state_of([("ann", 3)])
+}
+
+// `eventful_history`, as an earlier version of the package wrote it.
+const eventful_json: List<Text> = [
+  `{"job":{"set":["rate",2]},"outcome":{"status":"committed","reads":[],"writes":[{"key":"rate","value":2}],"actions":[]},"issued":[]}`,
+  `{"job":{"set":["rate",9]},"outcome":{"status":"struck","reads":[],"writes":[],"actions":[]},"issued":[]}`,
+  `{"job":{"sell":["ann",10]},"outcome":{"status":"committed","reads":[{"key":"rate","value":2},{"key":"ann"}],"writes":[{"key":"ann","value":20}],"actions":[{"charge":20},"thank"]},"issued":[{"charge":90},"thank"]}`,
+  `{"job":{"withdraw":["ann",50]},"outcome":{"status":{"refused":"too little"},"reads":[{"key":"ann","value":20}],"writes":[],"actions":[]},"issued":[{"pay_out":50}]}`,
+  `{"job":{"close":"rate"},"outcome":{"status":"committed","reads":[],"writes":[{"key":"rate"}],"actions":[]},"issued":[]}`,
+]
+
+const eventful_hex: List<Text> = [
+  "82f461abed60a5030881c38f08f2843113a4cd8cd7d1f3a102949179a0024472617465c0b66d606060c224c144",
+  "7261746502843113a4cd8cd7d1f360c02f5f606060c224c1447261746509843113a4cd8cd7d1f3a102949179a0",
+  "1443616e6ec0b66da202949179a0024472617465e043616e6e62c1bbe314c0ba9362c1bbe3185ac0ba93c25ec7",
+  "43616e6e0a843113a4cd8cd7d1f360c14fb14a746f6f206c6974746c65a102949179a01443616e6e6061c1e78f",
+  "1832c2399c43616e6e1832843113a4cd8cd7d1f3a102949179a0e04472617465c0b66d606060c1e81c44726174",
+  "65",
+]
+
+test "every kind of entry that was saved before can still be read" {
+  entries = eventful_history().entries
+  expect eventful_json.map(line => json.decode_saved<Entry<ShopJob>>(line)) == entries
+
+  sample = try codec.from_hex(eventful_hex.join(""))
+  expect (try bytes.try_decode<History<ShopJob>>(sample)).entries == entries
+}
+
+test "a damaged name isn't taken to mean that a job read or wrote nothing" {
+  damaged = saved.replace(each("reads", "writes", "actions"), "lost")
+  expect json.decode_saved<History<ShopJob>>(damaged) fails json.Error { .. }
 }
 
 test "a saved history that contradicts itself is rejected" {
