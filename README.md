@@ -115,6 +115,9 @@ can't panic, but if a job panics, so does the call that ran it.
   undo an action and perform it again in one notice.
 - A repair or a preview is rejected exactly if an id is unknown or is given twice, and names such an
   id. A rejected repair changes nothing, and one that succeeds returns what a preview would have.
+- What a history gives a format to write is enough to rebuild it, with the same start, entries and
+  state. For one sample job type, that, an Entry and a Report are proved to read back from JSON and
+  from bytes.
 
 The compiler rejects a job that uses a port, so a rerun can't perform an action.
 
@@ -146,7 +149,10 @@ before it left, does just what its record says. **That assumes two things:**
 - That the compiler rejects a job which uses a port, or copies or looks inside its transaction
   (test/misuse.sh).
 - The order of a report's lists, and of `no_longer_due` and `newly_due`.
-- Writing and reading JSON and bytes, and the failures' messages.
+- Saving and loading a whole history in one call, the formats for any other type, and loading what
+  an earlier release saved (tests/upgrading.tests).
+- That the examples work in a program that has added the package (test/importing.sh).
+- How a status or a failure prints.
 
 One rule is checked at run time, whenever you build or load an Outcome: only a committed job has
 writes or actions, and a struck one has no reads.

@@ -1,9 +1,11 @@
 // Laws about several calls, and proofs that need a particular type of job. Callers can't import
 // this.
 
+import bytes { Bytes }
+import json { Json }
 import ./repair {
-  Amendment, History, Job, Notice, Report, Transaction, Entry, are_genuine, depends_only_on_reads,
-  gives, history_is_full_replay, is_state_after, replays_as_recorded,
+  Amendment, History, Job, Notice, Report, Saved, Transaction, Entry, are_genuine,
+  depends_only_on_reads, gives, history_is_full_replay, is_state_after, replays_as_recorded,
 }
 import ./proofs/table_job { TableJob, table_job_depends_only_on_reads }
 
@@ -130,4 +132,39 @@ pub fn use_every_call(
   }
 
   _ = History.restore(history.start, history.entries)
+}
+
+// A format writes a history as its Saved. That is always accepted again, and loses nothing, though
+// the state isn't in it.
+pub proof fn stand_in_loses_nothing<J: Job>(history: History<J>) {
+  claim History<J>.from_stand_in(history.stand_in()) is some(loaded)
+    and identical(loaded.start, history.start)
+    and identical(loaded.entries, history.entries)
+    and loaded.state == history.state
+}
+
+// The formats need a sample job, since a caller's own types may lose something.
+pub data Payment is Json, Bytes { account: Text, cents: Int }
+
+pub Payment is Job {
+  Key = Text
+  Value = Int
+  Action = Text
+
+  fn run(self, edit tx: Transaction<Payment>) { tx.put(@account, @cents) }
+}
+
+pub proof fn saved_reads_back(saved: Saved<Payment>) {
+  claim json.try_decode<Saved<Payment>>(json.encode(saved)) == saved
+  claim bytes.try_decode<Saved<Payment>>(bytes.encode(saved)) == saved
+}
+
+pub proof fn entry_reads_back(entry: Entry<Payment>) {
+  claim json.try_decode<Entry<Payment>>(json.encode(entry)) == entry
+  claim bytes.try_decode<Entry<Payment>>(bytes.encode(entry)) == entry
+}
+
+pub proof fn report_reads_back(report: Report<Payment>) {
+  claim json.try_decode<Report<Payment>>(json.encode(report)) == report
+  claim bytes.try_decode<Report<Payment>>(bytes.encode(report)) == report
 }

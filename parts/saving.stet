@@ -61,9 +61,18 @@ Revision<J: Bytes<For> + Job of Bytes<For>> is Bytes { is_saved = true }
 pub History<J> is StandIn {
   rejection = "must have only jobs that read what the jobs before them left"
 
-  fn stand_in(self) -> Saved<J> { Saved { start: @start, entries: @entries } }
+  fn stand_in(self) -> Saved<J> {
+    claim identical(result.start, @start) and identical(result.entries, @entries)
+
+    Saved { start: @start, entries: @entries }
+  }
 
   fn from_stand_in(take saved: Saved<J>) -> History<J>? {
+    claim (result is not none) == all_reads_hold(old saved.start, old saved.entries)
+    claim if result is some(history) {
+      identical(history.start, old saved.start) and identical(history.entries, old saved.entries)
+    }
+
     History<J>.restore(saved.start, saved.entries) catch _ { return none }
   }
 }
