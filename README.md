@@ -109,7 +109,7 @@ can't panic, but if a job panics, so does the call that ran it.
 - The corrections have each key whose present value changes, once, with the right values before and
   after, and no other key.
 - There is one notice for each job whose list of actions changes, and for no other. No call changes
-  the record of what an earlier job issued.
+  the record of what an earlier job issued. Notices and revisions are in the history's order.
 - Undoing `no_longer_due` and performing `newly_due` takes a person from `due_before` to just
   `due_now`, counting equal actions one by one. They're never asked to undo what wasn't due, or to
   undo an action and perform it again in one notice.
@@ -148,7 +148,7 @@ before it left, does just what its record says. **That assumes two things:**
   mustn't be rerun are swapped for ones that panic.
 - That the compiler rejects a job which uses a port, or copies or looks inside its transaction
   (test/misuse.sh).
-- The order of a report's lists, and of `no_longer_due` and `newly_due`.
+- The order of the corrections, and of `no_longer_due` and `newly_due`.
 - Saving and loading a whole history in one call, the formats for any other type, and loading what
   an earlier release saved (tests/upgrading.tests).
 - That the examples work in a program that has added the package (test/importing.sh).

@@ -85,6 +85,11 @@ pub fn History.repair(edit self, amendments: [Amendment<J>]) -> Report<J> fails 
   claim if succeeds { are_notices(result.notices, before, @entries) }
   claim if succeeds { identical(result, (old self).preview(amendments)) }
 
+  // A person gets the notices in the order that the jobs ran.
+  claim if succeeds {
+    result.revisions.keys().is_sorted() and result.notices.map(notice => notice.id).is_sorted()
+  }
+
   // With History's own claims, this makes the result a full replay. See `history_is_full_replay`.
   claim if are_genuine(before) { are_genuine(@entries) }
 
@@ -153,11 +158,14 @@ fn History.plan(self, replacements: Map<Int, J?>) -> Plan<J> {
   claim are_corrections(result.report.corrections, @state, result.state)
   claim are_notices(result.report.notices, @entries, amended)
   claim every _, revision in result.report.revisions { is_genuine(revision.after) }
+  claim result.report.revisions.keys().is_sorted()
+  claim result.report.notices.map(notice => notice.id).is_sorted()
 
   var revisions = Map<Int, Revision<J>>(), state = @start
   spec var done = List<Entry<J>>()
   for id, entry in @entries {
     invariant every other, _ in revisions { 0 <= other < id }
+    invariant revisions.keys().is_sorted()
     invariant done.size == id and every i in 0..id {
       identical(
         done[i],

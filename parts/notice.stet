@@ -46,6 +46,8 @@ fn notices_for<J: Job>(revisions: Map<Int, Revision<J>>) -> List<Notice<J>> {
       or any notice in result { notice.id == id }
   }
 
+  claim if revisions.keys().is_sorted() { result.map(notice => notice.id).is_sorted() }
+
   var notices = List<Notice<J>>()
   for id, revision in revisions {
     due_before = revision.before.outcome.actions
