@@ -36,6 +36,11 @@ pub fn replayed(history: History<TableJob>) -> History<TableJob> {
   proved require are_genuine(history.entries)
   claim result.state == history.state
 
+  // It really is a replay, and not the history handed back.
+  claim identical(result.start, history.start)
+  claim TableJob.run.calls.size
+    == history.entries.count(entry => entry.outcome.status is not :struck)
+
   prove every entry in history.entries { depends_only_on_reads(entry.job) } by {
     table_job_depends_only_on_reads(entry.job)
   }
