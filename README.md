@@ -138,7 +138,9 @@ before it left, does just what its record says. **That assumes two things:**
 
 - Your job acts like a table, so its outcome depends only on its inputs and on what `get` tells it.
   This rests on the compiler, which gives it no ports and no other way to see the state.
-- A restored history's records came from the same job code. Nothing checks this.
+- A restored history's records came from the same job code. Nothing checks this. If the code has
+  changed, replace each job that isn't struck out with itself. A preview of that batch shows what
+  the change would do, and each record that a repair makes is proved to come from today's code.
 
 ## What's only tested
 

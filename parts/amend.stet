@@ -93,6 +93,11 @@ pub fn History.repair(edit self, amendments: [Amendment<J>]) -> Report<J> fails 
   // With History's own claims, this makes the result a full replay. See `history_is_full_replay`.
   claim if are_genuine(before) { are_genuine(@entries) }
 
+  // A new record comes from today's code, even if the old ones didn't.
+  claim if succeeds {
+    every _, revision in result.revisions { is_genuine(revision.after) }
+  }
+
   Plan { report, state } = @plan(replacements_by_id(amendments, @entries.size))
   install(edit @entries, report.revisions)
   @state = state
