@@ -9,6 +9,20 @@
 - **What if a job refuses when it is rerun, say for lack of funds?** Taken as: it is rolled back, as
   it would be in a full replay, and the repair goes on. For the same reason a job that refused is
   kept in the history, since a repair may let it through.
+- **Can a notice ask a person for an action that already happened?** Today it can. A later notice
+  for a job is measured from its previous one, so that nobody is asked twice for one refund. If a
+  sale is struck out and then brought back, `newly_due` has its charge, which is right only if
+  someone refunded it. The notice's `issued` shows this. The alternative is to record what a person
+  did about each notice, and measure from that.
+- **Which code is a full replay by, if the job code has changed?** A rerun uses today's code, and
+  other jobs keep their records, so the state can match a replay by neither version. Rerunning them
+  all would break rule 3. The alternative is to save a version of the code with each entry, and
+  reject a repair that mixes versions.
+- **Should a restore notice a missing entry?** It does only if a later job read what that one wrote.
+  Otherwise the later ids move down, and an amendment hits the wrong job. The alternative is to save
+  each entry's id, which changes the saved form.
+- **What if a job panics when it is rerun?** So does the repair, without naming the job's id, and it
+  can't go through until that job is amended too. The alternative is a failure that names the job.
 
 ## Rules that must always hold
 1. After a repair, the state is what a full replay of the amended history would give.
@@ -21,10 +35,8 @@
 ## Other rules
 - Ids count from 0 and never change. A struck job keeps its place, and replacing it brings it back.
 - A replacement is always run, even if it equals the job that it replaces. That is how to redo a job
-  after its code has been mended. A rerun uses today's code, and other jobs keep their records.
+  after its code has been mended.
 - A repair can't insert a job in the past, or change the starting state.
 - Finding a key absent counts as a read. Writing a key, or reading one's own write, doesn't.
 - An action counts as having happened once `run` has handed it out.
 - A job's actions are compared as a list, so a change in their order alone gets a notice.
-- A later notice for the same job is measured from its previous one, so that nobody is asked twice
-  for one refund. The package doesn't track what a person did about a notice.

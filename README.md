@@ -74,13 +74,14 @@ demo/main.stet is a longer example. Build and run it with
   receipt's writes and each report's corrections to it. A correction has the value to expect there.
 - **A job can use no port,** so put the time, random numbers and outside answers in its inputs.
 - **Keys, values and actions have to be types that can key a Map.** Use a Decimal (or `bits()`) for
-  a float, and a List for a Map. Jobs read by key, so keep a list of keys as a value if you need one.
+  a float, and a List for a Map. Jobs read by key, and can't list the keys.
 - **Save the history before you perform a receipt's actions, and save a report's notices along with
   the repaired history,** since each is handed out once. A History, an Entry, a Receipt, and a
   Report or any of its three parts can be written with `json.encode` or `bytes.encode`, if your four
-  types can. Read JSON with `json.decode_saved`, since `json.decode` skips a damaged name, and a job
-  whose `reads` are skipped is never rerun. A repair changes only the entries in its `revisions`,
-  which have to be saved all or none.
+  types can, unless the value type wraps an optional, as `Int??` and `Box<Int?>` do. A repair
+  changes only the entries in its `revisions`, so save all of those or none.
+- **Read JSON with `json.decode_saved`.** `json.decode` skips a damaged name, and a job whose `reads`
+  were skipped is never rerun.
 - **Your types can change between releases,** by `stet doc HOW.migrate`, since they're saved with
   their versions. `stet accept` then asks you to vouch for `History:same`. If you save a history
   inside a record of your own, that record's line has to say `is_saved = true`. Whatever was saved
@@ -89,6 +90,10 @@ demo/main.stet is a longer example. Build and run it with
 The history is held in memory, and a repair makes one pass over its records. In test/million.stet,
 which has a million small jobs, a repair that reruns 10,000 takes about 50 ms. One that reruns them
 all takes about half a second, and the script peaks at 1 GB.
+
+**Keep values small,** since each job's record has a copy of all that it read and wrote. If 10,000
+jobs each add a key to one list, repairing them takes over 3 GB. A large value that's mostly read
+can be a `Frozen`, which the records share until the history is saved and loaded.
 
 ## What's proved
 
