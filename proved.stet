@@ -37,9 +37,10 @@ pub fn replayed(history: History<TableJob>) -> History<TableJob> {
   claim result.state == history.state
 
   // It really is a replay, and not the history handed back.
+  spec standing = history.entries.filter(entry => entry.outcome.status is not :struck)
   claim identical(result.start, history.start)
-  claim TableJob.run.calls.size
-    == history.entries.count(entry => entry.outcome.status is not :struck)
+  claim identical(result.entries.map(entry => entry.job), standing.map(entry => entry.job))
+  claim TableJob.run.calls.size == standing.size
 
   prove every entry in history.entries { depends_only_on_reads(entry.job) } by {
     table_job_depends_only_on_reads(entry.job)
