@@ -1,23 +1,6 @@
 # Notes
 
 ## Open questions about the spec
-- **When is an outside action "affected"?** Taken as: when a repair changes the list of actions that
-  its job calls for. If a job is rerun and calls for exactly the same actions, nobody is alerted,
-  though the job is still listed as rerun.
-- **What about an action that the amended history calls for, but that never happened?** The spec
-  only speaks of those that did. It is reported to a person too, and never issued.
-- **What if a job refuses when it is rerun, say for lack of funds?** Taken as: it is rolled back, as
-  it would be in a full replay, and the repair goes on. For the same reason a job that refused is
-  kept in the history, since a repair may let it through.
-- **Can a notice ask a person for an action that already happened?** Today it can. A later notice
-  for a job is measured from its previous one, so that nobody is asked twice for one refund. If a
-  sale is struck out and then brought back, `newly_due` has its charge, which is right only if
-  someone refunded it. The notice's `issued` shows this. The alternative is to record what a person
-  did about each notice, and measure from that.
-- **Which code is a full replay by, if the job code has changed?** A rerun uses today's code, and
-  other jobs keep their records, so the state can match a replay by neither version. Rerunning them
-  all would break rule 3. The alternative is to save a version of the code with each entry, and
-  reject a repair that mixes versions.
 - **Should a restore notice a missing entry?** It does only if a later job read what that one wrote.
   Otherwise the later ids move down, and an amendment hits the wrong job. The alternative is to save
   each entry's id, which changes the saved form.
@@ -40,3 +23,14 @@
 - Finding a key absent counts as a read. Writing a key, or reading one's own write, doesn't.
 - An action counts as having happened once `run` has handed it out.
 - A job's actions are compared as a list, so a change in their order alone gets a notice.
+- An action is affected when a repair changes the list of actions that its job calls for. A job that
+  is rerun and calls for the same list gets no notice, though it's still listed as rerun.
+- An action that the amended history calls for, but that never happened, is reported to a person,
+  and never issued.
+- A job that refuses on its rerun is rolled back, and the repair goes on. A job that refused stays
+  in the history, since a repair may let it through.
+- A later notice for a job is measured from its previous one, so nobody is asked twice for one
+  refund. If a sale is struck out and then brought back, `newly_due` has its charge, as if someone
+  had refunded it. The notice's `issued` shows what really happened.
+- If the job code has changed, a rerun uses today's code, and other jobs keep their records. So the
+  state can match a replay by neither version, until each job is replaced with itself.
