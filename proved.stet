@@ -140,6 +140,18 @@ pub fn use_every_call(
   _ = History.restore(history.start, history.entries)
 }
 
+// Whichever of a history's entries come back, in any order and however often, an id never comes to
+// mean another job. Only a loss from the very end goes unnoticed.
+pub fn restore_some<J: Job>(history: History<J>, ids: [Int]) -> History<J> {
+  proved require every id in ids { 0 <= id < history.entries.size }
+  claim succeeds == every place, id in ids { id == place }
+  claim if succeeds {
+    every id, entry in result.entries { identical(history.entries.get(id), some(entry)) }
+  }
+
+  History.restore(history.start, ids.map(id => history.entries[id]))
+}
+
 // A format writes a history as its Saved. That is always accepted again, and loses nothing, though
 // the state isn't in it.
 pub proof fn stand_in_loses_nothing<J: Job>(history: History<J>) {
