@@ -1,9 +1,6 @@
 # Notes
 
 ## Open questions about the spec
-- **Should a restore notice a missing entry?** It does only if a later job read what that one wrote.
-  Otherwise the later ids move down, and an amendment hits the wrong job. The alternative is to save
-  each entry's id, which changes the saved form.
 - **What if a job panics when it is rerun?** So does the repair, without naming the job's id, and it
   can't go through until that job is amended too. The alternative is a failure that names the job.
 
@@ -14,6 +11,9 @@
 4. I'm told whenever a repair changes the outside actions that a job calls for.
 5. A repair never issues an outside action, and never forgets one that was issued.
 6. A repair that is rejected changes nothing.
+7. An id that I was given means the same job after any save and restore that succeeds, within the
+   two limits in README.md.
+8. Every undamaged history that was saved before still loads, and repairs as it did.
 
 ## Other rules
 - Ids count from 0 and never change. A struck job keeps its place, and replacing it brings it back.

@@ -67,7 +67,7 @@ demo/main.stet is a longer example. Build and run it with
 | `history.run(job)` | Runs and records a job. The receipt has its `id`, `status`, `writes`, and the `actions` for you to perform. |
 | `history.repair(amendments)` | Applies each `:strike(id)` and `:replace(id, job)`. The report has `corrections`, `notices`, and `revisions`, which say why each job was touched. It fails if an id is unknown or is given twice. |
 | `history.preview(amendments)` | Returns the same report, and changes nothing. |
-| `History.restore(start, entries)` | Rebuilds a history without running any job. It fails if a job's reads contradict the writes before it. |
+| `History.restore(start, entries)` | Rebuilds a history without running any job. It fails at the first bad entry: with `OutOfPlace` if that isn't at its id's place, or else with `Inconsistent` if its reads contradict the writes before it. Loading a whole history checks the same. |
 | `tx.get`, `tx.put`, `tx.remove`, `tx.request` | All that a job can do. It can also fail with a `Refusal`, which rolls it back. |
 
 - **Every change to the state has to be a job.** If you keep a copy in a database, apply each
@@ -80,6 +80,11 @@ demo/main.stet is a longer example. Build and run it with
   Report or any of its three parts can be written with `json.encode` or `bytes.encode`, if your four
   types can, unless the value type wraps an optional, as `Int??` and `Box<Int?>` do. A repair
   changes only the entries in its `revisions`, so save all of those or none.
+- **An entry is saved with its id,** so a restore rejects entries that are lost, doubled or out of
+  order. If you save an entry's fields yourself, save its `id` too. There are two limits:
+  - Entries that are lost from the very end can't be noticed, and new jobs get their ids.
+  - An entry that was saved with no id, by an earlier version of this package, can't be checked. It
+    takes its place as its id when it's restored, and is saved with it from then on.
 - **Read JSON with `json.decode_saved`.** `json.decode` skips a damaged name, and a job whose `reads`
   were skipped is never rerun.
 - **Your types can change between releases,** by `stet doc HOW.migrate`, since they're saved with

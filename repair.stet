@@ -13,6 +13,9 @@ part parts/job, parts/amend, parts/notice, parts/saving, parts/rules, parts/reco
 
 // A job as the history has it.
 pub data Entry<J: Job> {
+  // In a history, this is the entry's position. It's none in one that was saved with no id, until
+  // that is restored.
+  id: Int? = none,
   job: J,
   outcome: Outcome<J>,
   // The actions that `History.run` handed out. No repair changes these, since they have happened.
@@ -29,6 +32,9 @@ pub type History<J: Job> {
   // Every job read what the jobs before it left, and the state is what they all left.
   claim all_reads_hold(@start, @entries)
   claim is_state_after(@state, @start, @entries)
+
+  // Every entry knows its id, so it's saved with it.
+  claim every id, entry in @entries { entry.id == id }
 
   // No method, now or later, drops a job or changes the record of what it issued.
   claim every pub method {
@@ -51,8 +57,14 @@ pub fn History.run(edit self, take job: J) -> Receipt<J> {
   claim result.id == old @entries.size and identical(@start, old @start)
   claim identical(
     @entries,
-    old @entries
-      + [Entry { job: old job, outcome: execute(old job, old @state), issued: result.actions }],
+    old @entries + [
+      Entry {
+        id: result.id,
+        job: old job,
+        outcome: execute(old job, old @state),
+        issued: result.actions,
+      },
+    ],
   )
   claim result.status == @entries[result.id].outcome.status
   claim result.writes == @entries[result.id].outcome.writes
@@ -63,7 +75,7 @@ pub fn History.run(edit self, take job: J) -> Receipt<J> {
   outcome = execute(job, @state)
   receipt = Receipt { id, status: outcome.status, writes: outcome.writes, actions: outcome.actions }
   apply_writes(edit @state, outcome.writes)
-  @entries.push(Entry { job, issued: outcome.actions, outcome })
+  @entries.push(Entry { id, job, issued: outcome.actions, outcome })
   receipt
 }
 

@@ -11,29 +11,52 @@ Inconsistent is Shown {
   }
 }
 
-// Rebuilds a history from its `start` and `entries`, without running any job.
-pub fn History.restore(take start: Map<J.Key, J.Value>, take entries: List<Entry<J>>) -> History<J>
-    fails Inconsistent {
-  claim succeeds == all_reads_hold(old start, old entries)
+// The entry at this place has another job's id, so entries were lost, doubled or put out of order.
+pub data OutOfPlace { place: Int, saved_id: Int }
 
-  // A rejection names the first job whose record can't be right.
+OutOfPlace is Shown {
+  fn text(self) -> LogLine { "the entry of job {@saved_id} is out of place, at {@place}" }
+}
+
+// Rebuilds a history from its `start` and `entries`, without running any job. An entry that has no
+// id takes its place as its id.
+pub fn History.restore(take start: Map<J.Key, J.Value>, take entries: List<Entry<J>>) -> History<J>
+    fails OutOfPlace | Inconsistent {
+  spec given = old entries
+
+  claim succeeds == can_restore(old start, given)
+
+  // A rejection names the first place at which anything is wrong. An entry that has both faults is
+  // out of place.
+  claim if fails OutOfPlace { place, saved_id } {
+    0 <= place < given.size
+      and can_restore(old start, given[..place])
+      and given[place].id == saved_id
+      and saved_id != place
+  }
+
   claim if fails Inconsistent { id } {
-    0 <= id < old entries.size
-      and all_reads_hold(old start, (old entries)[..id])
-      and not reads_hold((old entries)[id], old start, (old entries)[..id])
+    0 <= id < given.size
+      and can_restore(old start, given[..id])
+      and may_be_at(given[id], id)
+      and not reads_hold(given[id], old start, given[..id])
   }
 
   claim if succeeds {
-    identical(result.entries, old entries) and identical(result.start, old start)
+    are_numbered(result.entries, given) and identical(result.start, old start)
   }
 
   var state = start
-  for id, entry in entries {
-    invariant all_reads_hold(start, entries[..id]) and is_state_after(state, start, entries[..id])
+  for place, entry in entries {
+    invariant can_restore(start, entries[..place])
+      and is_state_after(state, start, entries[..place])
 
-    if first_stale_read(entry.outcome.reads, state) is not none { fail Inconsistent { id } }
+    if entry.id is some(saved_id) and saved_id != place { fail OutOfPlace { place, saved_id } }
+    if first_stale_read(entry.outcome.reads, state) is not none { fail Inconsistent { id: place } }
     apply_writes(edit state, entry.outcome.writes)
   }
+
+  for id, edit entry in entries { entry.id = id }
 
   History { start, entries, state }
 }
@@ -59,7 +82,7 @@ Revision<J: Json + Job of Json> is Json { is_saved = true }
 Revision<J: Bytes<For> + Job of Bytes<For>> is Bytes { is_saved = true }
 
 pub History<J> is StandIn {
-  rejection = "must have only jobs that read what the jobs before them left"
+  rejection = "must have each job at its id's place, reading what the jobs before it left"
 
   fn stand_in(self) -> Saved<J> {
     claim identical(result.start, @start) and identical(result.entries, @entries)
@@ -68,9 +91,9 @@ pub History<J> is StandIn {
   }
 
   fn from_stand_in(take saved: Saved<J>) -> History<J>? {
-    claim (result is not none) == all_reads_hold(old saved.start, old saved.entries)
+    claim (result is not none) == can_restore(old saved.start, old saved.entries)
     claim if result is some(history) {
-      identical(history.start, old saved.start) and identical(history.entries, old saved.entries)
+      identical(history.start, old saved.start) and are_numbered(history.entries, old saved.entries)
     }
 
     History<J>.restore(saved.start, saved.entries) catch _ { return none }

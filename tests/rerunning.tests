@@ -27,11 +27,12 @@ test "neither restoring nor repairing runs a job whose reads still hold" {
 // Key 0 is set to 1 and then to 2, a tripwire has this outcome, and key 0 is set to 3.
 fn history_with_tripwire(outcome: Outcome<Tripwire>) -> History<Tripwire> {
   var history = History<Tripwire>.new()
-  for value in [1, 2, 3] { _ = history.run(:set(value)) }
+  for value in [1, 2] { _ = history.run(:set(value)) }
 
-  var entries = copy history.entries
-  entries.insert(2, Entry { job: :trip, outcome, issued: outcome.actions })
-  History.restore(Map(), entries)
+  tripwire = Entry<Tripwire> { job: :trip, outcome, issued: outcome.actions }
+  history = History.restore(Map(), history.entries + [tripwire])
+  _ = history.run(:set(3))
+  history
 }
 
 fn each_outcome() -> Outcome<Tripwire> {

@@ -1,11 +1,111 @@
 // Entries that are saved one by one can be lost, doubled or put out of order.
 
+import bytes
+import codec
 import json
-import repair { Entry, History }
+import repair { Entry, History, Inconsistent, OutOfPlace, Saved }
 import ./exchange { Trade, three_sales }
+import ./shop { state_of }
+
+// The entries of `three_sales`, as the package wrote them before it saved ids.
+const old_json: List<Text> = [
+  `{"job":{"load_rate":20},"outcome":{"status":"committed","reads":[],"writes":[{"key":"rate","value":20}],"actions":[]},"issued":[]}`,
+  `{"job":{"sell":["A",5]},"outcome":{"status":"committed","reads":[{"key":"rate","value":20}],"writes":[{"key":"A","value":100}],"actions":["charge A 100"]},"issued":["charge A 100"]}`,
+  `{"job":{"sell":["B",6]},"outcome":{"status":"committed","reads":[{"key":"rate","value":20}],"writes":[{"key":"B","value":120}],"actions":["charge B 120"]},"issued":["charge B 120"]}`,
+  `{"job":{"sell":["C",7]},"outcome":{"status":"committed","reads":[{"key":"rate","value":20}],"writes":[{"key":"C","value":140}],"actions":["charge C 140"]},"issued":["charge C 140"]}`,
+]
+
+const old_hex: List<Text> = [
+  "830881c38f08f2843113a4cd8cd7d1f3a102949179a0144472617465c0b66d606060c1f8c214",
+  "830881c38f08f2843113a4cd8cd7d1f3a102949179a018644141c0b66da102949179a0144472617465614c636861726765204120313030614c636861726765204120313030c25ec7414105",
+  "830881c38f08f2843113a4cd8cd7d1f3a102949179a018784142c0b66da102949179a0144472617465614c636861726765204220313230614c636861726765204220313230c25ec7414206",
+  "830881c38f08f2843113a4cd8cd7d1f3a102949179a0188c4143c0b66da102949179a0144472617465614c636861726765204320313430614c636861726765204320313430c25ec7414307",
+]
+
+type Format = json | bytes
+
+fn Format.old_entries(self) -> List<Entry<Trade>> {
+  match self {
+    :json => old_json.map(line => json.decode_saved<Entry<Trade>>(line))
+    :bytes => old_hex.map(hex => entry_in(codec.from_hex(hex) else panic("the samples are hex")))
+  }
+}
+
+// Saves each entry alone, and loads it.
+fn Format.new_entries(self, history: History<Trade>) -> List<Entry<Trade>> {
+  match self {
+    :json => history.entries.map(entry => json.decode_saved<Entry<Trade>>(json.encode(entry)))
+    :bytes => history.entries.map(entry => entry_in(bytes.encode(entry)))
+  }
+}
+
+fn entry_in(saved: [u8]) -> Entry<Trade> {
+  bytes.try_decode<Entry<Trade>>(saved) else panic("a saved entry didn't load")
+}
+
+fn restore(entries: [Entry<Trade>], ids: [Int]) -> History<Trade> {
+  History.restore(Map(), ids.map(id => entries[id]))
+}
 
 test "entries that are lost, doubled or out of order are rejected" {
-  lines = three_sales().entries.map(entry => json.encode(entry))
-  ids = each<List<Int>>([0, 2, 3], [0, 1, 1, 2, 3], [0, 2, 1, 3])
-  expect History.restore(Map(), ids.map(id => json.decode_saved<Entry<Trade>>(lines[id]))) fails _
+  entries = each(Format.all).new_entries(three_sales())
+  expect restore(entries, [0, 2, 3]) fails OutOfPlace { place: 1, saved_id: 2 }
+  expect restore(entries, [0, 1, 1, 2, 3]) fails OutOfPlace { place: 2, saved_id: 1 }
+  expect restore(entries, [0, 2, 1, 3]) fails OutOfPlace { place: 1, saved_id: 2 }
+}
+
+test "an entry that's out of place is called that, even if its read is contradicted too" {
+  entries = each(Format.all).new_entries(three_sales())
+  expect restore(entries, [1, 2, 3]) fails OutOfPlace { place: 0, saved_id: 1 }
+}
+
+test "the first fault is named, whichever kind it is" {
+  var entries = copy three_sales().entries
+  entries[1].outcome.reads[0].value = 2
+  expect restore(entries, [0, 1, 3]) fails Inconsistent { id: 1 }
+  expect restore(entries, [0, 3, 1]) fails OutOfPlace { place: 1, saved_id: 3 }
+}
+
+test "a loss from the very end isn't noticed" {
+  var history = restore(each(Format.all).new_entries(three_sales()), [0, 1, 2])
+  expect history.state == state_of([("rate", 20), ("A", 100), ("B", 120)])
+  expect history.run(:sell("D", 1)).id == 3
+}
+
+test "a whole history doesn't load with an entry cut out of its text" {
+  history = three_sales()
+  damaged = json.encode(history).replace("{json.encode(history.entries[1])},", "")
+  expect json.decode<Saved<Trade>>(damaged).entries.size == 3
+  expect json.decode<History<Trade>>(damaged) fails json.Error { .. }
+  expect json.decode_saved<History<Trade>>(damaged) fails json.Error { .. }
+}
+
+test "old entries restore, also among new ones, and are saved with their ids from then on" {
+  format = each(Format.all)
+  var entries = format.old_entries()
+  var history = restore(entries, [0, 1, 2, 3])
+  expect history.state == state_of([("rate", 20), ("A", 100), ("B", 120), ("C", 140)])
+  expect history.repair([:strike(2)]) == three_sales().preview([:strike(2)])
+
+  saved_anew = format.new_entries(history)
+  entries[2] = saved_anew[2]
+  expect restore(entries, [0, 1, 2, 3]).state == state_of([("rate", 20), ("A", 100), ("C", 140)])
+  expect restore(entries, [0, 2, 3]) fails OutOfPlace { place: 1, saved_id: 2 }
+  expect restore(saved_anew, [0, 1, 3]) fails OutOfPlace { place: 2, saved_id: 3 }
+}
+
+type SaleId = Int where 1 <= it <= 3
+data Pick { id: SaleId, is_old: Bool }
+
+test "a mix of old and new entries loads exactly if each new one is in place" (sales: List<Pick>) {
+  old_entries = Format.json.old_entries()
+  new_entries = Format.json.new_entries(three_sales())
+  var saved = Saved<Trade> { start: Map(), entries: [old_entries[0]] }, is_in_place = true
+  for pick in sales {
+    if not pick.is_old and pick.id != saved.entries.size { is_in_place = false }
+    saved.entries.push(if pick.is_old { old_entries[pick.id] } else { new_entries[pick.id] })
+  }
+
+  expect (json.try_decode<History<Trade>>(json.encode(saved)) is not none) == is_in_place
+  expect (bytes.try_decode<History<Trade>>(bytes.encode(saved)) is not none) == is_in_place
 }

@@ -1,7 +1,7 @@
 import bytes { Bytes }
 import codec
 import json { Json }
-import repair { Entry, History, Inconsistent, Job, Notice, Transaction }
+import repair { Entry, History, Inconsistent, Job, Notice, OutOfPlace, Transaction }
 import ./shop { ShopJob, history_of, state_of }
 
 // It has a struck job, a refusal, a removal, a read of an absent key and a wrongly issued action.
@@ -43,13 +43,16 @@ test "a repair's notices can be saved until someone has dealt with them" {
   expect json.decode<List<Notice<ShopJob>>>(json.encode(notices)) == notices
 }
 
-const saved = `{"start":{"ann":5},"entries":[{"job":{"withdraw":["ann",2]},"outcome":{"status":"committed","reads":[{"key":"ann","value":5}],"writes":[{"key":"ann","value":3}],"actions":[{"pay_out":2}]},"issued":[{"pay_out":2}]}]}`
+const saved = `{"start":{"ann":5},"entries":[{"id":0,"job":{"withdraw":["ann",2]},"outcome":{"status":"committed","reads":[{"key":"ann","value":5}],"writes":[{"key":"ann","value":3}],"actions":[{"pay_out":2}]},"issued":[{"pay_out":2}]}]}`
+const saved_with_no_id = `{"start":{"ann":5},"entries":[{"job":{"withdraw":["ann",2]},"outcome":{"status":"committed","reads":[{"key":"ann","value":5}],"writes":[{"key":"ann","value":3}],"actions":[{"pay_out":2}]},"issued":[{"pay_out":2}]}]}`
 
 test "the saved form stays as it is" {
   var history = History<ShopJob>.new(state_of([("ann", 5)]))
   _ = history.run(:withdraw("ann", 2))
   expect json.encode(history) == saved
-  expect json.decode<History<ShopJob>>(saved).state == state_of([("ann", 3)])
+
+  loaded = json.decode<History<ShopJob>>(each(saved, saved_with_no_id))
+  expect loaded.state == state_of([("ann", 3)]) and json.encode(loaded) == saved
 }
 
 // `eventful_history`, as an earlier version of the package wrote it.
@@ -72,7 +75,9 @@ const eventful_hex: List<Text> = [
 
 test "every kind of entry that was saved before can still be read" {
   entries = eventful_history().entries
-  expect eventful_json.map(line => json.decode_saved<Entry<ShopJob>>(line)) == entries
+  loaded = eventful_json.map(line => json.decode_saved<Entry<ShopJob>>(line))
+  expect loaded == entries.map(entry => Entry { ..entry, id: none })
+  expect History.restore(Map(), loaded).entries == entries
 
   sample = try codec.from_hex(eventful_hex.join(""))
   expect (try bytes.try_decode<History<ShopJob>>(sample)).entries == entries
@@ -93,10 +98,14 @@ test "a saved history that contradicts itself is rejected" {
 test "a history that lacks a job whose write was read is rejected" {
   var entries = copy history_of([:set("bo", 1), :set("rate", 2), :sell("ann", 10)]).entries
   entries.remove(1)
+  expect History.restore(Map(), entries) fails OutOfPlace { place: 1, saved_id: 2 }
+
+  for edit entry in entries { entry.id = none }
   expect History.restore(Map(), entries) fails Inconsistent { id: 1 }
 }
 
 expect "{Inconsistent { id: 7 }}" == "job 7 read a value that the jobs before it didn't leave"
+expect "{OutOfPlace { place: 1, saved_id: 2 }}" == "the entry of job 2 is out of place, at 1"
 
 data Blank { key: Int }
 
