@@ -1,8 +1,10 @@
 // A saved record that has lost one of its parts mustn't load as if that part were empty.
 
-import json { Json }
-import repair { Entry, History }
+import bytes { Anywhere, Bytes }
+import json { Json, Tree }
+import repair { Entry, History, Status }
 import ./exchange { Trade, three_sales }
+import ./shop { ShopJob, history_of }
 
 fn expect_rejected<T: Json + Owned>(damaged: Str) {
   expect json.decode<T>(damaged) fails json.Error { .. }
@@ -32,4 +34,69 @@ test "an empty list is fine" {
   expect saved.contains(`"reads":[]`) and saved.contains(`"actions":[]`)
   expect json.decode<Entry<Trade>>(saved) == entry
   expect json.decode_saved<Entry<Trade>>(saved) == entry
+}
+
+// Every way to cut one member out of the tree, at any depth, each with that member's name.
+fn cuts(tree: Tree) -> List<(Text, Tree)> {
+  var found = List<(Text, Tree)>()
+  match tree {
+    :list(items) => for at, item in items {
+      for (name, cut) in cuts(item) {
+        found.push((name, :list(items[..at] + [cut] + items[at + 1..])))
+      }
+    }
+    :object(members) => for at, member in members.names {
+      var damaged = copy tree
+      for (name, cut) in cuts(members.values[at]) {
+        _ = damaged.put(member, cut)
+        found.push((name, damaged))
+      }
+
+      _ = damaged.remove(member)
+      found.push((member, damaged))
+    }
+    else => {}
+  }
+
+  found
+}
+
+type Amount = Int where 0 <= it <= 9
+
+test "a saved history needs every member that's always written" (rate: Amount, spent: Amount) {
+  jobs: List<ShopJob> = [
+    :set("bo", 1),
+    :set("rate", rate),
+    :sell("ann", 1),
+    :withdraw("ann", spent),
+    :close("rate"),
+  ]
+
+  var history = history_of(jobs)
+  _ = history.repair([:strike(0)])
+  for (name, damaged) in cuts(json.decode<Tree>(json.encode(history))) {
+    // An old entry has no id, and a key that's absent or removed has no value.
+    if name is not "id" | "value" { expect_rejected<History<ShopJob>>(damaged.json()) }
+  }
+}
+
+// Bytes can't be cut by hand, so these write an outcome that lacks one of its lists.
+data Whole is Bytes { status: Status, reads: List<Text>, writes: List<Text>, actions: List<Text> }
+data NoReads is Bytes { status: Status, writes: List<Text>, actions: List<Text> }
+data NoWrites is Bytes { status: Status, reads: List<Text>, actions: List<Text> }
+data NoActions is Bytes { status: Status, reads: List<Text>, writes: List<Text> }
+data EntryWith<T> { id: Int, job: Trade, outcome: T, issued: List<Text> }
+
+EntryWith<T: Bytes<For>> is Bytes
+
+fn loads_from_bytes<T: Bytes<Anywhere> + Owned>(take outcome: T) -> Bool {
+  saved = bytes.encode(EntryWith { id: 0, job: :load_rate(20), outcome, issued: [] })
+  bytes.try_decode<Entry<Trade>>(saved) is not none
+}
+
+test "a record in bytes needs all three lists too" {
+  expect loads_from_bytes(Whole { status: :committed, reads: [], writes: [], actions: [] })
+  expect not loads_from_bytes(NoReads { status: :committed, writes: [], actions: [] })
+  expect not loads_from_bytes(NoWrites { status: :committed, reads: [], actions: [] })
+  expect not loads_from_bytes(NoActions { status: :committed, reads: [], writes: [] })
 }
