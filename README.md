@@ -85,12 +85,17 @@ demo/main.stet is a longer example. Build and run it with
   - Entries that are lost from the very end can't be noticed, and new jobs get their ids.
   - An entry that was saved with no id, by an earlier version of this package, can't be checked. It
     takes its place as its id when it's restored, and is saved with it from then on.
-- **Read JSON with `json.decode_saved`.** `json.decode` skips a damaged name, and a job whose `reads`
-  were skipped is never rerun.
+- **Read JSON with `json.decode_saved`.** No reader loads a record that lacks its reads, writes or
+  actions. But `json.decode` skips a misspelled `id` or `value`, and neither reader misses one that
+  was cut out. The entry then looks like an old one, or the write like a removal.
 - **Your types can change between releases,** by `stet doc HOW.migrate`, since they're saved with
   their versions. `stet accept` then asks you to vouch for `History:same`. If you save a history
   inside a record of your own, that record's line has to say `is_saved = true`. Whatever was saved
   with no version is read as version 1.
+- **If you ran `stet accept` before this package saved ids,** `stet check` now says that
+  `Outcome.reads` may be missing from saved data. It was always written, and your data still loads.
+  Update the package in a commit of its own, and accept it with the `:lost` words that check prints.
+  That changes no data. You can't go back afterward, since the old version refuses the ids.
 
 The history is held in memory, and a repair makes one pass over its records. In test/million.stet,
 which has a million small jobs, a repair that reruns 10,000 takes about 50 ms. One that reruns them

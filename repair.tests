@@ -29,7 +29,12 @@ fn cell(key: Str, value: Int?) -> Cell<Script> { Cell { key, value } }
 
 test "each key that's read is recorded once, even if it's absent" {
   outcome = outcome_of([:get("b"), :get("z"), :get("b")])
-  expect outcome == Outcome { status: :committed, reads: [cell("b", 2), cell("z", none)] }
+  expect outcome == Outcome {
+    status: :committed,
+    reads: [cell("b", 2), cell("z", none)],
+    writes: [],
+    actions: [],
+  }
 }
 
 test "a read keeps the value from before the job's own write" {
@@ -45,5 +50,6 @@ test "a job sees its own writes, and doesn't depend on what they replaced" {
 
 test "a refusal drops the writes and actions, and keeps the reads" {
   outcome = outcome_of([:put("b", 5), :announce("a"), :refuse])
-  expect outcome == Outcome { status: :refused("told to"), reads: [cell("a", 1)] }
+  expect outcome
+    == Outcome { status: :refused("told to"), reads: [cell("a", 1)], writes: [], actions: [] }
 }

@@ -206,7 +206,7 @@ fn revise<J: Job>(entry: Entry<J>, amended: J??, state: Map<J.Key, J.Value>) -> 
   claim if result is some(revision) { is_genuine(revision.after) }
 
   match amended {
-    some(none) => entry.revised(:struck, entry.job, Outcome { status: :struck })
+    some(none) => entry.revised(:struck, entry.job, Outcome.struck())
     some(some(job)) => entry.revised(:replaced, job, execute(job, state))
     none => {
       change = try first_stale_read(entry.outcome.reads, state)

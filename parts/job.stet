@@ -39,15 +39,20 @@ Status is Shown {
   }
 }
 
-// What one run of a job read, wrote and called for.
+// What one run of a job read, wrote and called for. The lists have no defaults, or a saved record
+// that had lost one would load as if it were empty.
 pub data Outcome<J: Job> {
   status: Status,
-  reads: List<Cell<J>> = [],
-  writes: List<Cell<J>> = [],
-  actions: List<J.Action> = [],
+  reads: List<Cell<J>>,
+  writes: List<Cell<J>>,
+  actions: List<J.Action>,
 }
   where status is :committed or (writes.is_empty() and actions.is_empty()),
     status is not :struck or reads.is_empty()
+
+fn Outcome.struck() -> Outcome<J> {
+  Outcome { status: :struck, reads: [], writes: [], actions: [] }
+}
 
 // A job's view of the state. It is unique because a read through a copy wouldn't be recorded.
 pub unique type Transaction<J: Job> {
@@ -110,7 +115,7 @@ fn execute<J: Job>(job: J, state: Map<J.Key, J.Value>) -> Outcome<J> {
 
   // A refusal keeps its reads, since other values might have let the job through.
   reads = tx.keys_read.map(key => Cell<J> { key, value: state.get(key) })
-  if status is not :committed { return Outcome { status, reads } }
+  if status is not :committed { return Outcome { status, reads, writes: [], actions: [] } }
 
   writes = tx.writes.map((key, value) => Cell<J> { key, value })
   Outcome { status, reads, writes, actions: tx.actions }

@@ -19,7 +19,13 @@ Tripwire is Job {
 test "neither restoring nor repairing runs a job whose reads still hold" {
   var history = History<Tripwire>.new()
   for value in [1, 2] { _ = history.run(:set(value)) }
-  outcome = Outcome<Tripwire> { status: :committed, reads: [Cell { key: 0, value: 2 }] }
+  outcome = Outcome<Tripwire> {
+    status: :committed,
+    reads: [Cell { key: 0, value: 2 }],
+    writes: [],
+    actions: [],
+  }
+
   history = History.restore(Map(), history.entries + [Entry { job: :trip, outcome, issued: [] }])
   expect history.repair([:strike(0), :replace(1, :set(2))]).revisions.keys() == [0, 1]
 }
@@ -39,12 +45,12 @@ fn each_outcome() -> Outcome<Tripwire> {
   present = Cell<Tripwire> { key: 0, value: 2 }
   absent = Cell<Tripwire> { key: 7, value: none }
   each<Outcome<Tripwire>>(
-    Outcome { status: :committed, reads: [present], actions: [5] },
-    Outcome { status: :committed, reads: [absent] },
-    Outcome { status: :committed, writes: [present] },
-    Outcome { status: :refused("no"), reads: [present, absent] },
-    Outcome { status: :refused("no") },
-    Outcome { status: :struck },
+    Outcome { status: :committed, reads: [present], writes: [], actions: [5] },
+    Outcome { status: :committed, reads: [absent], writes: [], actions: [] },
+    Outcome { status: :committed, reads: [], writes: [present], actions: [] },
+    Outcome { status: :refused("no"), reads: [present, absent], writes: [], actions: [] },
+    Outcome { status: :refused("no"), reads: [], writes: [], actions: [] },
+    Outcome { status: :struck, reads: [], writes: [], actions: [] },
   )
 }
 
@@ -78,6 +84,12 @@ test "a rejected batch runs nothing" {
 test "a tripwire goes off when its read does turn out different" {
   sim.allow_panics(1)
   status = each<Status>(:committed, :refused("no"))
-  history = history_with_tripwire(Outcome { status, reads: [Cell { key: 0, value: 2 }] })
+  history = history_with_tripwire(Outcome {
+    status,
+    reads: [Cell { key: 0, value: 2 }],
+    writes: [],
+    actions: [],
+  })
+
   expect tasks.isolated(() => history.preview([:strike(1)])) fails tasks.StopReport(_)
 }
