@@ -5,7 +5,7 @@ import bytes { Bytes }
 import json { Json }
 import repair { History, Job, Refusal, Transaction }
 
-pub type Trade = load_rate(Int) | sell(customer: Text, euros: Int)
+pub type Trade = load_rate(Int) | sell(customer: Text, euros: Int) | buy
 
 Trade is Json, Bytes
 
@@ -22,6 +22,8 @@ pub Trade is Job {
         tx.put(customer, euros * rate)
         tx.request("charge {customer} {euros * rate}")
       }
+      // This panics if the rate is 0, or there is none.
+      :buy => tx.put("euros", 100 / (tx.get("rate") else 0))
     }
   }
 }
