@@ -1,6 +1,6 @@
 // Finding the job that would make a repair panic.
 
-import repair { Amendment, History }
+import repair { Amendment, History, Job, Refusal, Transaction }
 import sim
 import tasks
 import ./exchange { Trade, three_sales }
@@ -34,4 +34,60 @@ test "no job is named once those that would panic are struck out" {
   expect history.first_panic(amendments) is none
   expect history.repair(amendments).notices.map(notice => notice.id) == [1, 2, 3]
   expect history.state.is_empty()
+}
+
+// These jobs turn a dial, so whether one panics depends on those before it, rerun or not.
+type Mark = Int where 0 <= it <= 2
+type Dial = set(Mark) | turn | refuse_at(Mark) | panic_at(Mark)
+
+Dial is Job {
+  Key = Text
+  Value = Int
+  Action = Int
+
+  fn run(self, edit tx: Transaction<Dial>) {
+    if self is :set(mark) { return tx.put("dial", mark) }
+    dial = tx.get("dial") else 0
+    tx.put("dial", (dial + 1) % 3)
+    if self is :refuse_at(mark) and dial == mark { fail Refusal { reason: "stuck" } }
+    if self is :panic_at(mark) and dial == mark { panic("broken") }
+  }
+}
+
+// A full replay that uses nothing of the package's. A job that's struck out is none.
+fn first_to_break(start: Mark, jobs: [Dial?]) -> Int? {
+  var dial = Int(start)
+  for id, job in jobs {
+    match job {
+      none => {}
+      some(:set(mark)) => dial = mark
+      some(:refuse_at(mark)) if dial == mark => {}
+      some(:panic_at(mark)) if dial == mark => return id
+      else => dial = (dial + 1) % 3
+    }
+  }
+
+  none
+}
+
+data Trial { start: Mark, jobs: List<Dial>, picks: List<(u8, Dial?)> }
+
+test "the job that's named is the first to panic in a full replay" (trial: Trial) {
+  sim.allow_panics(1)
+  var history = History<Dial>.new(Map<Text, Int>.of_pairs([("dial", trial.start)]))
+  var jobs = List<Dial?>()
+  for job in trial.jobs + [Dial.turn] {
+    // A job that panics when it's first run never gets into a history.
+    if first_to_break(trial.start, jobs + [some(job)]) is not none { continue }
+    jobs.push(job)
+    _ = history.run(job)
+  }
+
+  var amendments = List<Amendment<Dial>>()
+  for id, job in Map.of(trial.picks, ((pick, job)) => (Int(pick) % history.entries.size, job)) {
+    jobs[id] = job
+    amendments.push(if job is some(new) { :replace(id, new) } else { :strike(id) })
+  }
+
+  expect history.first_panic(amendments) == first_to_break(trial.start, jobs)
 }

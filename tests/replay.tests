@@ -212,6 +212,7 @@ fn check_nothing_else_is_run(
   }
 
   var wired = History.restore(history.start, entries)
+  expect wired.first_panic(amendments) is none
   expect wired.preview(amendments).revisions.keys() == causes.keys()
   expect wired.repair(amendments).revisions.keys() == causes.keys()
 }
