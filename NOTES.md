@@ -1,8 +1,9 @@
 # Notes
 
 ## Open questions about the spec
-- **What if a job panics when it is rerun?** So does the repair, without naming the job's id, and it
-  can't go through until that job is amended too. The alternative is a failure that names the job.
+- **Should a write that has lost its `value` fail to load?** Today it loads as a removal, unless a
+  later job read it, since that is how JSON has always saved a removal. The alternative is a new
+  saved form that spells out removals, which would protect new entries only.
 
 ## Rules that must always hold
 1. After a repair, the state is what a full replay of the amended history would give.
@@ -34,3 +35,5 @@
   had refunded it. The notice's `issued` shows what really happened.
 - If the job code has changed, a rerun uses today's code, and other jobs keep their records. So the
   state can match a replay by neither version, until each job is replaced with itself.
+- A panic never counts as a refusal. A repair can't go through until each job that would panic in it
+  is amended too, or no longer reads what makes it panic.

@@ -67,12 +67,17 @@ demo/main.stet is a longer example. Build and run it with
 | `history.run(job)` | Runs and records a job. The receipt has its `id`, `status`, `writes`, and the `actions` for you to perform. |
 | `history.repair(amendments)` | Applies each `:strike(id)` and `:replace(id, job)`. The report has `corrections`, `notices`, and `revisions`, which say why each job was touched. It fails if an id is unknown or is given twice. |
 | `history.preview(amendments)` | Returns the same report, and changes nothing. |
+| `history.first_panic(amendments)` | Returns the id of the first job or replacement that would panic in that repair, or none, and changes nothing. It rejects the same batches as `repair`. |
 | `History.restore(start, entries)` | Rebuilds a history without running any job. It fails at the first bad entry: with `OutOfPlace` if that isn't at its id's place, or else with `Inconsistent` if its reads contradict the writes before it. Loading a whole history checks the same. |
 | `tx.get`, `tx.put`, `tx.remove`, `tx.request` | All that a job can do. It can also fail with a `Refusal`, which rolls it back. |
 
 - **Every change to the state has to be a job.** If you keep a copy in a database, apply each
   receipt's writes and each report's corrections to it. A correction has the value to expect there.
 - **A job can use no port,** so put the time, random numbers and outside answers in its inputs.
+- **If a job panics, so does the repair or preview.** Ask `first_panic` which one to amend. A program
+  that calls it needs `may use tasks` below this package's entry in package.stet, and no other call
+  needs a grant. The job's panic is logged. If a job is stopped for another reason, such as a limit
+  on memory, the call fails with a `tasks.StopReport`.
 - **Keys, values and actions have to be types that can key a Map.** Use a Decimal (or `bits()`) for
   a float, and a List for a Map. Jobs read by key, and can't list the keys.
 - **Save the history before you perform a receipt's actions, and save a report's notices along with

@@ -8,6 +8,7 @@ must only panic explicitly
 
 import bytes { Bytes }
 import json { Json }
+import tasks
 
 part parts/job, parts/amend, parts/notice, parts/saving, parts/rules, parts/recording, parts/replay
 

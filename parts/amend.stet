@@ -104,6 +104,26 @@ pub fn History.repair(edit self, amendments: [Amendment<J>]) -> Report<J> fails 
   report
 }
 
+// Returns the id of the first job that would panic in this repair, or none if no job would. It's
+// the only call that needs the grant `may use tasks`.
+pub fn History.first_panic(self, amendments: [Amendment<J>]) -> Int?
+    fails BadAmendment | tasks.StopReport uses tasks {
+  replacements = replacements_by_id(amendments, @entries.size)
+  var state = @start
+  for id, entry in @entries {
+    revised = tasks.isolated(() => revise(entry, replacements.get(id), state)) catch stop {
+      // A cancel or a limit leaves it unknown whether any job would panic.
+      if stop.reason is not :panic { fail stop }
+      return id
+    }
+
+    outcome = if revised is some(revision) { revision.after.outcome } else { entry.outcome }
+    apply_writes(edit state, outcome.writes)
+  }
+
+  none
+}
+
 fn install<J: Job>(edit entries: List<Entry<J>>, revisions: Map<Int, Revision<J>>) {
   proved require every id, _ in revisions { 0 <= id < entries.size }
   claim identical(entries, with_revisions(old entries, revisions))

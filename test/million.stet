@@ -9,7 +9,7 @@ const jobs_per_rate = 1000
 const rate_count = job_count / jobs_per_rate
 const rate_key = -1
 
-type Trade = load_rate(Int) | sell_one_euro(account: Int)
+type Trade = load_rate(Int) | sell_one_euro(account: Int) | buy_at_discount(Int)
 
 Trade is Json
 
@@ -26,6 +26,7 @@ Trade is Job {
         tx.put(account, (tx.get(account) else 0) + dollars)
         tx.request(dollars)
       }
+      :buy_at_discount(discount) => tx.request(100 / ((tx.get(rate_key) else 0) - discount))
     }
   }
 }
@@ -63,6 +64,11 @@ fn main() {
 
   every_rate: List<Amendment<Trade>> =
     List.filled_by(rate_count, n => :replace(n * jobs_per_rate, :load_rate(5)))
+
+  // The purchase is the last of a million jobs that have to be run.
+  with_purchase = every_rate + [:replace(job_count - 1, :buy_at_discount(5))]
+  panicking = timed("find a panic", () => history.first_panic(with_purchase))
+  confirm("the job that panics", panicking else -1, job_count - 1)
 
   second = timed("replace every rate", () => history.repair(every_rate))
   confirm_sizes(second, revisions: job_count, corrections: 1 + 99_900, notices: 999_000)

@@ -1,6 +1,6 @@
 // Finding the job that would make a repair panic.
 
-import repair { Amendment, History, Job, Refusal, Transaction }
+import repair { Amendment, BadAmendment, History, Job, Refusal, Transaction }
 import sim
 import tasks
 import ./exchange { Trade, three_sales }
@@ -34,6 +34,32 @@ test "no job is named once those that would panic are struck out" {
   expect history.first_panic(amendments) is none
   expect history.repair(amendments).notices.map(notice => notice.id) == [1, 2, 3]
   expect history.state.is_empty()
+}
+
+test "a bad batch is rejected, though a job would panic" {
+  expect with_purchases().first_panic([:strike(0), :strike(6)]) fails BadAmendment.unknown_job(6)
+  expect with_purchases().first_panic([:strike(0), :strike(0)]) fails BadAmendment.amended_twice(0)
+}
+
+data Hoard { megabytes: Size }
+
+Hoard is Job {
+  Key = Int
+  Value = Int
+  Action = Text
+
+  fn run(self, edit tx: Transaction<Hoard>) {
+    for _ in 0..@megabytes { tx.request("x".repeat(1 << 20)) }
+  }
+}
+
+test "a job that runs out of memory is neither named nor cleared" {
+  sim.allow_panics(2)
+  var history = History<Hoard>.new()
+  _ = history.run(Hoard { megabytes: 0 })
+  expect tasks.isolated(limits: tasks.Limits { memory: 8 << 20 }, () => history.first_panic([
+    :replace(0, Hoard { megabytes: 64 }),
+  ])) fails tasks.StopReport { reason: :memory, .. }
 }
 
 // These jobs turn a dial, so whether one panics depends on those before it, rerun or not.
