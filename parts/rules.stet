@@ -231,6 +231,7 @@ spec fn is_right_revision<J: Job>(
 ) -> Bool {
   revision = found else return amended is none and reads_hold(entry, start, earlier)
   if not has_right_cause(revision, amended is not none, start, earlier) { return false }
+  if revision.after.id != entry.id { return false }
 
   is_struck = revision.after.outcome.status is :struck
   identical(revision.before, entry) and revision.after.issued == entry.issued and match amended {

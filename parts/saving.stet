@@ -58,7 +58,31 @@ pub fn History.restore(take start: Map<J.Key, J.Value>, take entries: List<Entry
 
   for id, edit entry in entries { entry.id = id }
 
+  prove are_numbered(entries, given)
+  proof ids_change_no_value(start, entries, given)
+  prove every id in 0..given.size {
+    every key: J.Key {
+      value_after(start, entries[..id], key) == value_after(start, given[..id], key)
+    }
+  } by {
+    ids_change_no_value(start, entries[..id], given[..id])
+  }
+
   History { start, entries, state }
+}
+
+proof fn ids_change_no_value<J: Job>(
+  start: Map<J.Key, J.Value>,
+  entries: [Entry<J>],
+  given: [Entry<J>],
+) {
+  require are_numbered(entries, given)
+  claim every key: J.Key {
+    value_after(start, entries, key) == value_after(start, given, key)
+  }
+
+  if given.is_empty() { return }
+  ids_change_no_value(start, entries[..given.size - 1], given[..given.size - 1])
 }
 
 // The present state isn't saved, since it follows from these.
