@@ -108,6 +108,9 @@ pub fn History.repair(edit self, amendments: [Amendment<J>]) -> Report<J> fails 
 // the only call that needs the grant `may use tasks`.
 pub fn History.first_panic(self, amendments: [Amendment<J>]) -> Int?
     fails BadAmendment | tasks.StopReport uses tasks {
+  claim (fails BadAmendment) == not are_valid(amendments, @entries.size)
+  claim if fails BadAmendment(problem) { is_problem_with(problem, amendments, @entries.size) }
+
   replacements = replacements_by_id(amendments, @entries.size)
   var state = @start
   for id, entry in @entries {
