@@ -80,7 +80,8 @@ pub fn History.run(edit self, take job: J) -> Receipt<J> {
   receipt
 }
 
-fn apply_writes<J: Job>(edit state: Map<J.Key, J.Value>, writes: [Cell<J>]) {
+// A repair calls this once for every job in the history.
+inline fn apply_writes<J: Job>(edit state: Map<J.Key, J.Value>, writes: [Cell<J>]) {
   claim every key: J.Key {
     state.get(key) == value_after_writes((old state).get(key), writes, key)
   }
