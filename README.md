@@ -74,10 +74,10 @@ demo/main.stet is a longer example. Build and run it with
 - **Every change to the state has to be a job.** If you keep a copy in a database, apply each
   receipt's writes and each report's corrections to it. A correction has the value to expect there.
 - **A job can use no port,** so put the time, random numbers and outside answers in its inputs.
-- **If a job panics, so does the repair or preview.** Ask `first_panic` which one to amend. A program
-  that calls it needs `may use tasks` below this package's entry in package.stet, and no other call
-  needs a grant. The job's panic is logged. If a job is stopped for another reason, such as a limit
-  on memory, the call fails with a `tasks.StopReport`.
+- **If a job panics, so does the repair or preview.** Ask `first_panic` which one to amend. A
+  program that calls it needs `may use tasks` below this package's entry in package.stet, and no
+  other call needs a grant. The job's panic is logged. If a job is stopped for another reason, such
+  as a limit on memory, the call fails with a `tasks.StopReport`.
 - **Keys, values and actions have to be types that can key a Map.** Use a Decimal (or `bits()`) for
   a float, and a List for a Map. Jobs read by key, and can't list the keys.
 - **Save the history before you perform a receipt's actions, and save a report's notices along with
@@ -104,7 +104,7 @@ demo/main.stet is a longer example. Build and run it with
 
 The history is held in memory, and a repair makes one pass over its records. In test/million.stet,
 which has a million small jobs, a repair that reruns 10,000 takes about 50 ms. One that reruns them
-all takes about half a second, and the script peaks at 1 GB.
+all takes about half a second, as does finding a panic in the last, and the script peaks at 1 GB.
 
 **Keep values small,** since each job's record has a copy of all that it read and wrote. If 10,000
 jobs each add a key to one list, repairing them takes over 3 GB. A large value that's mostly read
@@ -113,11 +113,16 @@ can be a `Frozen`, which the records share until the history is saved and loaded
 ## What's proved
 
 These hold for any type of job, and for the calls that return. The package's own indexes and sums
-can't panic, but if a job panics, so does the call that ran it.
+can't panic, but if a job panics, so does the call that ran it, unless that is `first_panic`.
 
 - After every run, repair or restore, each job's recorded reads are the values that the jobs before
-  it left, and the state is the result of all the recorded writes. A restore is rejected exactly if
-  some job's reads aren't, and names the first such job.
+  it left, and the state is the result of all the recorded writes. Each entry has its place as its
+  id.
+- A restore is rejected exactly if some entry has an id that isn't its place, or read a value that
+  the jobs before it didn't leave. It names the first such place and which fault is there, and an
+  entry that has both is out of place. A restore that succeeds only fills in the missing ids.
+- Whichever of a history's entries you restore, in any order and however often, that succeeds
+  exactly if they're its first ones in order. Each id then means the same job as before.
 - `get` returns the job's own latest write to that key, or else the state's value, and then records
   the read. `put`, `remove` and `request` record just what they're given, and none of the four
   forgets a read. Every recorded read reaches the job's outcome, even if it refuses. If it commits,
@@ -133,8 +138,9 @@ can't panic, but if a job panics, so does the call that ran it.
 - Undoing `no_longer_due` and performing `newly_due` takes a person from `due_before` to just
   `due_now`, counting equal actions one by one. They're never asked to undo what wasn't due, or to
   undo an action and perform it again in one notice.
-- A repair or a preview is rejected exactly if an id is unknown or is given twice, and names such an
-  id. A rejected repair changes nothing, and one that succeeds returns what a preview would have.
+- `repair`, `preview` and `first_panic` reject a batch exactly if an id is unknown or is given
+  twice, and name such an id. A rejected repair changes nothing, and one that succeeds returns what
+  a preview would have.
 - What a history gives a format to write is enough to rebuild it, with the same start, entries and
   state. For one sample job type, that, an Entry and a Report are proved to read back from JSON and
   from bytes.
@@ -150,7 +156,7 @@ and actions are Ints. See proved.stet and proofs/table_job.stet.
 - After any runs, repairs and restores of its own entries, a history's state equals a full replay of
   its jobs that aren't struck out.
 - A repair or a preview calls job code once for each job that it reports as replaced or rerun, and
-  no more. `run` calls it once. A restore or a rejected batch never does.
+  no more. `run` calls it once. A restore, or a rejected repair or preview, never does.
 - A job is rolled back exactly if it refuses.
 
 For a job of your own type, it's proved that each job that isn't struck out, run on what the jobs
@@ -168,6 +174,10 @@ before it left, does just what its record says. **That assumes two things:**
   repaired, given bad batches, saved and restored, and compared at each step with a separate model
   that replays everything (tests/replay.tests). There and in tests/rerunning.tests, the jobs that
   mustn't be rerun are swapped for ones that panic.
+- Which job `first_panic` names. That is compared with a full replay of generated histories
+  (tests/panicking.tests), and tried on five kinds of panic in a release (test/panicking.sh).
+- That a saved record fails to load without its reads, writes or actions (tests/damage.tests), and
+  that entries which were saved with no id still load (tests/restoring.tests).
 - That the compiler rejects a job which uses a port, or copies or looks inside its transaction
   (test/misuse.sh).
 - The order of the corrections, and of `no_longer_due` and `newly_due`.
