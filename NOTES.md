@@ -1,9 +1,9 @@
 # Notes
 
 ## Open questions about the spec
-- **Should a write that has lost its `value` fail to load?** Today it loads as a removal, unless a
-  later job read it, since that is how JSON has always saved a removal. The alternative is a new
-  saved form that spells out removals, which would protect new entries only.
+- **Should a restore reject a saved waiver whose item wasn't outstanding?** Today it loads, can be
+  read, and waives nothing. Damage can cause one, but so can an `upgrade` that makes two actions
+  equal, and rejecting it would lock that history out.
 
 ## Rules that must always hold
 1. After a repair, the state is what a full replay of the amended history would give.
@@ -15,6 +15,12 @@
 7. An id that I was given means the same job after any save and restore that succeeds, within the
    two limits in README.md.
 8. Every undamaged history that was saved before still loads, and repairs as it did.
+9. Carrying out a job's outstanding and still waived items would leave standing exactly what it
+   calls for. I'm never asked both to undo and to perform the same action for it.
+10. Only a run, or a settlement of undone or performed, changes what stands. No settlement is ever
+    lost or altered.
+11. Settling runs no job, issues no action and leaves the state alone. A rejected batch changes
+    nothing, and a resent batch never counts twice.
 
 ## Other rules
 - Ids count from 0 and never change. A struck job keeps its place, and replacing it brings it back.
@@ -32,8 +38,16 @@
   in the history, since a repair may let it through.
 - A later notice for a job is measured from its previous one, so nobody is asked twice for one
   refund. If a sale is struck out and then brought back, `newly_due` has its charge, as if someone
-  had refunded it. The notice's `issued` shows what really happened.
+  had refunded it. Only the outstanding list goes by what people really did.
 - If the job code has changed, a rerun uses today's code, and other jobs keep their records. So the
   state can match a replay by neither version, until each job is replaced with itself.
 - A panic never counts as a refusal. A repair can't go through until each job that would panic in it
   is amended too, or no longer reads what makes it panic.
+- A saved write that has lost its `value` loads as a removal, unless a later job read it.
+- Among equal actions, an undo takes away the oldest that stands. Among equal items, a waiver takes
+  the first off the list.
+- A notice for a change of order alone adds no item, but it ends the job's waivers like any other,
+  so the waived items come back.
+- References are compared exactly, and may be empty. One stays used after its waiver has ended.
+- A restore rejects a saved settlement that has another job's id.
+- Settling takes no longer among a million jobs than among ten.
