@@ -10,7 +10,8 @@ import bytes { Bytes }
 import json { Json }
 import tasks
 
-part parts/job, parts/amend, parts/notice, parts/saving, parts/rules, parts/recording, parts/replay
+part parts/job, parts/amend, parts/notice, parts/outstanding, parts/saving
+part parts/rules, parts/recording, parts/replay
 
 // A job as the history has it.
 pub data Entry<J: Job> {

@@ -3,9 +3,9 @@
 
 import bytes { Bytes }
 import json { Json }
-import repair { History, Job, Refusal, Transaction }
+import repair { History, Job, Outstanding, Refusal, Transaction }
 
-pub type Trade = load_rate(Int) | sell(customer: Text, euros: Int) | buy
+pub type Trade = load_rate(Int) | sell(customer: Text, euros: Int) | buy | request(List<Text>)
 
 Trade is Json, Bytes
 
@@ -24,6 +24,7 @@ pub Trade is Job {
       }
       // This panics if the rate is 0, or there is none.
       :buy => tx.put("euros", 100 / (tx.get("rate") else 0))
+      :request(actions) => for action in actions { tx.request(action) }
     }
   }
 }
@@ -33,4 +34,31 @@ pub fn three_sales() -> History<Trade> {
   var history = History<Trade>.new()
   for trade in trades { _ = history.run(trade) }
   history
+}
+
+pub fn set_rate(edit history: History<Trade>, rate: Int) {
+  _ = history.repair([:replace(0, :load_rate(rate))])
+}
+
+pub fn repriced_sales() -> History<Trade> {
+  var history = three_sales()
+  set_rate(edit history, 2)
+  history
+}
+
+// What's outstanding in `repriced_sales`.
+pub const six_items: List<Text> = [
+  "1: undo charge A 100",
+  "1: perform charge A 10",
+  "2: undo charge B 120",
+  "2: perform charge B 12",
+  "3: undo charge C 140",
+  "3: perform charge C 14",
+]
+
+pub fn lines(list: [Outstanding<Trade>]) -> List<Text> {
+  list.map(outstanding => match outstanding.item {
+    :undo(action) => "{outstanding.id}: undo {action}"
+    :perform(action) => "{outstanding.id}: perform {action}"
+  })
 }
