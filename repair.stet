@@ -10,7 +10,7 @@ import bytes { Bytes }
 import json { Json }
 import tasks
 
-part parts/job, parts/amend, parts/notice, parts/outstanding, parts/saving
+part parts/job, parts/amend, parts/notice, parts/outstanding, parts/settling, parts/saving
 part parts/rules, parts/recording, parts/replay
 
 // A job as the history has it.
@@ -22,6 +22,8 @@ pub data Entry<J: Job> {
   outcome: Outcome<J>,
   // The actions that `History.run` handed out. No repair changes these, since they have happened.
   issued: List<J.Action>,
+  // It's none until the job's first settlement, so an entry that has none is saved without it.
+  ledger: Ledger<J>? = none,
 }
 
 // The jobs that have been run, in order, and the state that they led to. A job's id is its position

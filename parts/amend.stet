@@ -239,7 +239,11 @@ fn revise<J: Job>(entry: Entry<J>, amended: J??, state: Map<J.Key, J.Value>) -> 
 }
 
 fn Entry.revised(self, take cause: Cause<J>, take job: J, take outcome: Outcome<J>) -> Revision<J> {
-  Revision { cause, before: self, after: Entry { id: @id, job, outcome, issued: @issued } }
+  Revision {
+    cause,
+    before: self,
+    after: Entry { id: @id, job, outcome, issued: @issued, ledger: @ledger },
+  }
 }
 
 fn first_stale_read<J: Job>(reads: [Cell<J>], state: Map<J.Key, J.Value>) -> Change<J>? {

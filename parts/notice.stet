@@ -66,13 +66,7 @@ fn unmatched<T: Key + Owned + Copy>(items: [T], others: [T]) -> List<T> {
     result.count_of(value) == max(items.count_of(value) - others.count_of(value), 0)
   }
 
-  var counts = Map<T, Int>(), left = List<T>()
-  for at, other in others {
-    invariant every value: T { (counts.get(value) else 0) == others[..at].count_of(value) }
-
-    counts.increment(other)
-  }
-
+  var counts = counts_of(others), left = List<T>()
   for at, item in items {
     invariant every value: T {
       surplus = items[..at].count_of(value) - others.count_of(value)
@@ -84,4 +78,17 @@ fn unmatched<T: Key + Owned + Copy>(items: [T], others: [T]) -> List<T> {
   }
 
   left
+}
+
+fn counts_of<T: Key + Owned + Copy>(items: [T]) -> Map<T, Int> {
+  claim every value: T { (result.get(value) else 0) == items.count_of(value) }
+
+  var counts = Map<T, Int>()
+  for at, item in items {
+    invariant every value: T { (counts.get(value) else 0) == items[..at].count_of(value) }
+
+    counts.increment(item)
+  }
+
+  counts
 }

@@ -32,8 +32,22 @@ fn outstanding_in<J: Job>(
 // The job's items to undo, oldest first, and then those to perform, in the job's order.
 pub fn Entry.outstanding(self) -> List<Item<J>> {
   // Most jobs are like this, and need no counting.
-  if @issued == @outcome.actions { return [] }
+  if @ledger is none and @issued == @outcome.actions { return [] }
 
-  unmatched(@issued, @outcome.actions).map(action => Item<J>.undo(action))
-    + unmatched(@outcome.actions, @issued).map(action => Item<J>.perform(action))
+  standing = @standing()
+  unmatched(standing, @outcome.actions).map(action => Item<J>.undo(action))
+    + unmatched(@outcome.actions, standing).map(action => Item<J>.perform(action))
+}
+
+// The actions that were issued or recorded as performed, and not recorded as undone, oldest first.
+pub fn Entry.standing(self) -> List<J.Action> {
+  var done = @issued, undone = List<J.Action>()
+  for settlement in @settlements() {
+    match settlement.resolution {
+      :undone(action) => undone.push(action)
+      :performed(action) => done.push(action)
+    }
+  }
+
+  unmatched(done, undone)
 }

@@ -3,7 +3,7 @@
 
 import bytes { Bytes }
 import json { Json }
-import repair { History, Job, Outstanding, Refusal, Transaction }
+import repair { History, Job, Outstanding, Refusal, Settlement, Transaction }
 
 pub type Trade = load_rate(Int) | sell(customer: Text, euros: Int) | buy | request(List<Text>)
 
@@ -62,3 +62,32 @@ pub fn lines(list: [Outstanding<Trade>]) -> List<Text> {
     :perform(action) => "{outstanding.id}: perform {action}"
   })
 }
+
+pub fn undone(id: Int, reference: Str, action: Str) -> Settlement<Trade> {
+  Settlement { id, reference, resolution: :undone(action) }
+}
+
+pub fn performed(id: Int, reference: Str, action: Str) -> Settlement<Trade> {
+  Settlement { id, reference, resolution: :performed(action) }
+}
+
+// `repriced_sales`, once A has been refunded and charged anew, and B has been refunded.
+pub fn partly_settled_sales() -> History<Trade> {
+  var history = repriced_sales()
+  history.settle([
+    undone(1, "r1", "charge A 100"),
+    performed(1, "r2", "charge A 10"),
+    undone(2, "r1", "charge B 120"),
+  ])
+
+  history
+}
+
+// What's outstanding in `partly_settled_sales`, after the rate is replaced with 3.
+pub const five_items: List<Text> = [
+  "1: undo charge A 10",
+  "1: perform charge A 15",
+  "2: perform charge B 18",
+  "3: undo charge C 140",
+  "3: perform charge C 21",
+]

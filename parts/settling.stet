@@ -1,0 +1,89 @@
+// Recording what people did about a job's outside actions.
+
+part of repair
+
+// What a person did. It's a fact, so it needn't have been outstanding.
+pub type Resolution<J: Job> = undone(J.Action) | performed(J.Action)
+
+// The reference is any text, such as a refund's number, that the job with this id hasn't used.
+pub data Settlement<J: Job> { id: Int, reference: Text, resolution: Resolution<J> }
+
+// A job's settlements, oldest first. What stands and what's outstanding follow from these.
+pub data Ledger<J: Job> { settlements: List<Settlement<J>> }
+
+// If several of these apply to a settlement, the first is given.
+pub type Objection = unknown_job | reference_used | not_standing
+
+// The first settlement of a batch that can't be taken. `place` counts from 0, and `id` is its
+// job's.
+pub data BadSettlement { place: Int, id: Int, reason: Objection }
+
+BadSettlement is Shown {
+  fn text(self) -> LogLine {
+    match @reason {
+      :unknown_job => "settlement {@place}: there is no job {@id}"
+      :reference_used => "settlement {@place}: job {@id} already has one with this reference"
+      :not_standing => "settlement {@place}: the action doesn't stand for job {@id}"
+    }
+  }
+}
+
+// Records a batch in order, whole or not at all. It changes only the entries that the batch names.
+pub fn History.settle(edit self, batch: [Settlement<J>]) fails BadSettlement {
+  check_batch(@entries, batch)
+  for settlement in batch { @entries[settlement.id].record(settlement) }
+}
+
+// Every settlement of the job, oldest first.
+pub fn Entry.settlements(self) -> [Settlement<J>] {
+  if @ledger is some(ledger) { ledger.settlements } else { [] }
+}
+
+fn Entry.record(edit self, take settlement: Settlement<J>) {
+  if edit @ledger is some(ledger) {
+    ledger.settlements.push(settlement)
+  } else {
+    @ledger = Ledger { settlements: [settlement] }
+  }
+}
+
+fn check_batch<J: Job>(entries: [Entry<J>], batch: [Settlement<J>]) {
+  var tallies = Map<Int, Tally<J>>()
+  for place, settlement in batch {
+    id = settlement.id
+    entry = entries.get(id) else fail BadSettlement { place, id, reason: :unknown_job }
+    edit tally = tallies.get_or_insert_by(id, () => entry.tally())
+    if tally.objection_to(settlement) is some(reason) { fail BadSettlement { place, id, reason } }
+    tally.add(settlement)
+  }
+}
+
+// What one job's settlements add up to, so that the next can be judged without going through them
+// again. It's never kept or saved.
+type Tally<J: Job> { references: Set<Text>, standing: Map<J.Action, Int> }
+
+fn Tally.unsettled(entry: Entry<J>) -> Tally<J> {
+  Tally { references: Set(), standing: counts_of(entry.issued) }
+}
+
+fn Entry.tally(self) -> Tally<J> {
+  var tally = Tally.unsettled(self)
+  for settlement in @settlements() { tally.add(settlement) }
+  tally
+}
+
+fn Tally.objection_to(self, settlement: Settlement<J>) -> Objection? {
+  if @references.has(settlement.reference) { return :reference_used }
+  match settlement.resolution {
+    :undone(action) if (@standing.get(action) else 0) <= 0 => :not_standing
+    else => none
+  }
+}
+
+fn Tally.add(edit self, settlement: Settlement<J>) {
+  @references.add(settlement.reference)
+  match settlement.resolution {
+    :undone(action) => @standing.get_or_insert(action, 0) -= 1
+    :performed(action) => @standing.get_or_insert(action, 0) += 1
+  }
+}
