@@ -239,11 +239,11 @@ fn revise<J: Job>(entry: Entry<J>, amended: J??, state: Map<J.Key, J.Value>) -> 
 }
 
 fn Entry.revised(self, take cause: Cause<J>, take job: J, take outcome: Outcome<J>) -> Revision<J> {
-  Revision {
-    cause,
-    before: self,
-    after: Entry { id: @id, job, outcome, issued: @issued, ledger: @ledger },
-  }
+  var after = Entry { id: @id, job, outcome, issued: @issued, ledger: @ledger }
+
+  // This is when the job gets a notice.
+  if after.outcome.actions != @outcome.actions { after.end_waivers() }
+  Revision { cause, before: self, after }
 }
 
 fn first_stale_read<J: Job>(reads: [Cell<J>], state: Map<J.Key, J.Value>) -> Change<J>? {

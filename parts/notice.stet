@@ -66,10 +66,15 @@ fn unmatched<T: Key + Owned + Copy>(items: [T], others: [T]) -> List<T> {
     result.count_of(value) == max(items.count_of(value) - others.count_of(value), 0)
   }
 
-  var counts = counts_of(others), left = List<T>()
+  without(items, counts_of(others))
+}
+
+// Returns `items` without the earliest of each value, as many as `counts` has for it.
+fn without<T: Key + Owned + Copy>(items: [T], take counts: Map<T, Int>) -> List<T> {
+  var left = List<T>()
   for at, item in items {
     invariant every value: T {
-      surplus = items[..at].count_of(value) - others.count_of(value)
+      surplus = items[..at].count_of(value) - ((old counts).get(value) else 0)
       left.count_of(value) == max(surplus, 0) and (counts.get(value) else 0) == max(-surplus, 0)
     }
 

@@ -34,6 +34,14 @@ pub fn Entry.outstanding(self) -> List<Item<J>> {
   // Most jobs are like this, and need no counting.
   if @ledger is none and @issued == @outcome.actions { return [] }
 
+  without(@needed(), @tally().waived)
+}
+
+// The items that are off the list because of a waiver that hasn't ended.
+pub fn Entry.waived(self) -> List<Item<J>> { unmatched(@needed(), @outstanding()) }
+
+// What would be outstanding if nothing were waived.
+fn Entry.needed(self) -> List<Item<J>> {
   standing = @standing()
   unmatched(standing, @outcome.actions).map(action => Item<J>.undo(action))
     + unmatched(@outcome.actions, standing).map(action => Item<J>.perform(action))
@@ -46,6 +54,7 @@ pub fn Entry.standing(self) -> List<J.Action> {
     match settlement.resolution {
       :undone(action) => undone.push(action)
       :performed(action) => done.push(action)
+      :waived(_) => {}
     }
   }
 

@@ -3,7 +3,7 @@
 
 import bytes { Bytes }
 import json { Json }
-import repair { History, Job, Outstanding, Refusal, Settlement, Transaction }
+import repair { History, Item, Job, Outstanding, Refusal, Settlement, Transaction }
 
 pub type Trade = load_rate(Int) | sell(customer: Text, euros: Int) | buy | request(List<Text>)
 
@@ -69,6 +69,10 @@ pub fn undone(id: Int, reference: Str, action: Str) -> Settlement<Trade> {
 
 pub fn performed(id: Int, reference: Str, action: Str) -> Settlement<Trade> {
   Settlement { id, reference, resolution: :performed(action) }
+}
+
+pub fn waived(id: Int, reference: Str, item: Item<Trade>) -> Settlement<Trade> {
+  Settlement { id, reference, resolution: :waived(item) }
 }
 
 // `repriced_sales`, once A has been refunded and charged anew, and B has been refunded.

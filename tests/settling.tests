@@ -1,7 +1,7 @@
 import repair { BadSettlement, Objection, Settlement }
 import ./exchange {
   Trade, five_items, lines, partly_settled_sales, performed, repriced_sales, six_items, three_sales,
-  undone,
+  undone, waived,
 }
 
 test "a later repair's items go by what people did, and its notices by the last notice" {
@@ -49,6 +49,10 @@ test "a bad batch is rejected whole, at its first bad settlement and for the fir
   expect_rejected([refund, undone(1, "r2", "charge A 100")], 1, :not_standing)
   expect_rejected([refund, refund], 1, :reference_used)
   expect_rejected([charge, charge], 1, :reference_used)
+  expect_rejected([waived(1, "r1", :perform("charge A 100"))], 0, :not_outstanding)
+  expect_rejected([refund, waived(1, "r2", :undo("charge A 100"))], 1, :not_outstanding)
+  expect_rejected([refund, waived(1, "r1", :undo("charge A 100"))], 1, :reference_used)
+  expect_rejected([waived(4, "r1", :undo("charge A 100"))], 0, :unknown_job)
   expect_rejected([undone(4, "r1", "charge A 100")], 0, :unknown_job)
   expect_rejected([refund, performed(each(4, -1), "r1", "mail"), refund], 1, :unknown_job)
   expect_rejected([undone(1, "r1", "charge A 10"), charge], 0, :not_standing)
@@ -71,7 +75,8 @@ test "a resent batch doesn't count twice" {
 fn message(reason: Objection) -> Text { "{BadSettlement { place: 2, id: 7, reason }}" }
 
 test message {
-  :unknown_job    => "settlement 2: there is no job 7"
-  :reference_used => "settlement 2: job 7 already has one with this reference"
-  :not_standing   => "settlement 2: the action doesn't stand for job 7"
+  :unknown_job     => "settlement 2: there is no job 7"
+  :reference_used  => "settlement 2: job 7 already has one with this reference"
+  :not_standing    => "settlement 2: the action doesn't stand for job 7"
+  :not_outstanding => "settlement 2: the item isn't outstanding for job 7"
 }
