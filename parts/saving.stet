@@ -18,10 +18,20 @@ OutOfPlace is Shown {
   fn text(self) -> LogLine { "the entry of job {@saved_id} is out of place, at {@place}" }
 }
 
+// The settlement at `place` among this job's undoes what didn't stand, repeats a reference or has
+// another job's id.
+pub data BadLedger { id: Int, place: Int }
+
+BadLedger is Shown {
+  fn text(self) -> LogLine {
+    "settlement {@place} of job {@id} couldn't have been recorded"
+  }
+}
+
 // Rebuilds a history from its `start` and `entries`, without running any job. An entry that has no
 // id takes its place as its id.
 pub fn History.restore(take start: Map<J.Key, J.Value>, take entries: List<Entry<J>>) -> History<J>
-    fails OutOfPlace | Inconsistent {
+    fails OutOfPlace | Inconsistent | BadLedger {
   spec given = old entries
 
   claim succeeds == can_restore(old start, given)
@@ -53,6 +63,7 @@ pub fn History.restore(take start: Map<J.Key, J.Value>, take entries: List<Entry
 
     if entry.id is some(saved_id) and saved_id != place { fail OutOfPlace { place, saved_id } }
     if first_stale_read(entry.outcome.reads, state) is not none { fail Inconsistent { id: place } }
+    if entry.first_bad_settlement(place) is some(bad) { fail BadLedger { id: place, place: bad } }
     apply_writes(edit state, entry.outcome.writes)
   }
 
@@ -68,6 +79,23 @@ pub fn History.restore(take start: Map<J.Key, J.Value>, take entries: List<Entry
   }
 
   History { start, entries, state }
+}
+
+fn Entry.first_bad_settlement(self, id: Int) -> Int? {
+  if @ledger is none { return none }
+
+  var tally = Tally.unsettled(self)
+  for place, settlement in @settlements() {
+    // A waiver isn't judged, since the job may have called for other actions at the time.
+    if settlement.id != id
+        or tally.objection_to(settlement) is some(:reference_used | :not_standing) {
+      return place
+    }
+
+    tally.add(settlement)
+  }
+
+  none
 }
 
 proof fn ids_change_no_value<J: Job>(

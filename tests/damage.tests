@@ -3,7 +3,7 @@
 import bytes { Anywhere, Bytes }
 import json { Json, Tree }
 import repair { Entry, History, Status }
-import ./exchange { Trade, three_sales }
+import ./exchange { Trade, partly_settled_sales, three_sales }
 import ./shop { ShopJob, history_of }
 
 fn expect_rejected<T: Json + Owned>(damaged: Str) {
@@ -78,6 +78,17 @@ test "a saved history needs every member that's always written" (rate: Amount, s
     // An old entry has no id, and a key that's absent or removed has no value.
     if name is not "id" | "value" { expect_rejected<History<ShopJob>>(damaged.json()) }
   }
+}
+
+test "a saved ledger needs every member, and can't have a notice after more than it holds" {
+  saved = json.encode(partly_settled_sales().entries[1])
+  ledger = json.parse(saved).at("ledger").json()
+  for (_, damaged) in cuts(json.decode<Tree>(ledger)) {
+    expect_rejected<Entry<Trade>>(saved.replace(ledger, damaged.json()))
+  }
+
+  miscounted = "\"before_notice\":{each(-1, 3)}"
+  expect_rejected<Entry<Trade>>(saved.replace(`"before_notice":0`, miscounted))
 }
 
 // Bytes can't be cut by hand, so these write an outcome that lacks one of its lists.

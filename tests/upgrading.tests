@@ -4,7 +4,7 @@
 
 import bytes { Anywhere, Bytes }
 import json { Json }
-import repair { Entry, History, Job, Transaction }
+import repair { Entry, History, Job, Settlement, Transaction }
 
 data OldAccount is Json, Bytes { id: u8 }
 data OldMoney is Json, Bytes { amount: i32 }
@@ -118,6 +118,22 @@ test "what either release saved loads as if the later one had made it" (trading:
   later = trading.in_later_release()
   expect_loads_as(trading.in_earlier_release(), later)
   expect_loads_as(later, later)
+}
+
+test "the actions in settlements are upgraded too" {
+  trading = Trading { float: 0, sales: [(0, 3)] }
+  var earlier = trading.in_earlier_release(), later = trading.in_later_release()
+  earlier.settle(refund_for_good<OldSale>(OldMoney { amount: 3 }))
+  later.settle(refund_for_good<Sale>(Money { amount: 300 }))
+  expect_loads_as(earlier, later)
+  expect_loads_as(later, later)
+}
+
+fn refund_for_good<J: Job>(charge: J.Action) -> List<Settlement<J>> {
+  [
+    Settlement { id: 0, reference: "r1", resolution: :undone(charge) },
+    Settlement { id: 0, reference: "r2", resolution: :waived(:perform(charge)) },
+  ]
 }
 
 fn expect_both_load<Old: Json + Bytes<Anywhere>, New: Json + Bytes<Anywhere> + Owned + Equal>(

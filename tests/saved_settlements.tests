@@ -1,0 +1,123 @@
+import bytes
+import codec
+import json
+import repair { BadLedger, BadSettlement, Entry, History, Ledger, Saved, Settlement }
+import ./exchange {
+  Trade, five_items, lines, partly_settled_sales, performed, repriced_sales, set_rate, undone,
+  waived,
+}
+
+type Form = json | bytes | json_entries | bytes_entries
+
+// Returns none if what was saved is rejected.
+fn Form.save_and_load(self, entries: [Entry<Trade>]) -> History<Trade>? {
+  saved = Saved<Trade> { start: Map(), entries }
+  loaded = match self {
+    :json => return json.try_decode<History<Trade>>(json.encode(saved))
+    :bytes => return bytes.try_decode<History<Trade>>(bytes.encode(saved))
+    :json_entries => entries.map(entry => json.decode_saved<Entry<Trade>>(json.encode(entry)))
+    :bytes_entries => entries.map(entry => {
+      bytes.try_decode<Entry<Trade>>(bytes.encode(entry)) else panic("it was just saved")
+    })
+  }
+
+  History.restore(Map(), loaded) catch _ { return none }
+}
+
+test "settlements and waivers are saved, whole and entry by entry" {
+  var history = partly_settled_sales()
+  history.settle([waived(3, "w1", :undo("charge C 140")), waived(3, "w2", :perform("charge C 14"))])
+
+  form = each(Form.all)
+  var loaded = try form.save_and_load(history.entries)
+  expect lines(loaded.outstanding()) == ["2: perform charge B 12"]
+  expect loaded.settle([performed(1, "r2", "mail")]) fails BadSettlement {
+    place: 0,
+    id: 1,
+    reason: :reference_used,
+  }
+
+  set_rate(edit loaded, 3)
+  expect lines(loaded.outstanding()) == five_items
+
+  // The waivers stay ended.
+  expect lines((try form.save_and_load(loaded.entries)).outstanding()) == five_items
+}
+
+test "a ledger's saved form stays as it is" {
+  var history = repriced_sales()
+  history.settle([undone(1, "r1", "charge A 100"), performed(1, "r2", "charge A 10")])
+  set_rate(edit history, 3)
+  history.settle([waived(1, "w1", :undo("charge A 10")), waived(1, "w2", :perform("charge A 15"))])
+  expect json.parse(json.encode(history.entries[1])).at("ledger").json()
+    == [
+      `{"settlements":[{"id":1,"reference":"r1","resolution":{"undone":"charge A 100"}},`,
+      `{"id":1,"reference":"r2","resolution":{"performed":"charge A 10"}},`,
+      `{"id":1,"reference":"w1","resolution":{"waived":{"undo":"charge A 10"}}},`,
+      `{"id":1,"reference":"w2","resolution":{"waived":{"perform":"charge A 15"}}}],`,
+      `"before_notice":2}`,
+    ].join("")
+}
+
+// The entries of `repriced_sales`, with these put in job 1's by hand.
+fn entries_with(settlements: [Settlement<Trade>]) -> List<Entry<Trade>> {
+  var entries = copy repriced_sales().entries
+  entries[1].ledger = Ledger { settlements, before_notice: 0 }
+  entries
+}
+
+test "saved settlements can't undo what didn't stand, repeat a reference or be another job's" {
+  bad = each(
+    undone(1, "r2", "charge A 100"),
+    undone(1, "r2", "charge A 10"),
+    performed(1, "r1", "charge A 10"),
+    waived(1, "r1", :perform("charge A 10")),
+    performed(2, "r2", "charge B 12"),
+  )
+
+  entries = entries_with([undone(1, "r1", "charge A 100"), bad, performed(1, "r3", "charge A 10")])
+  expect History.restore(Map(), entries) fails BadLedger { id: 1, place: 1 }
+  expect each(Form.all).save_and_load(entries) is none
+}
+
+expect "{BadLedger { id: 7, place: 2 }}" == "settlement 2 of job 7 couldn't have been recorded"
+
+test "a saved waiver of an item that wasn't outstanding waives nothing, then or later" {
+  entries = entries_with([waived(1, "w", :undo("mail")), performed(1, "r1", "mail")])
+  expect (try each(Form.all).save_and_load(entries)).entries[1].outstanding()
+    == [:undo("charge A 100"), :undo("mail"), :perform("charge A 10")]
+}
+
+// `repriced_sales` with job 2 struck out, as the package wrote it before it had settlements.
+const old_json: List<Text> = [
+  `{"start":{},"entries":[`,
+  `{"id":0,"job":{"load_rate":2},"outcome":{"status":"committed","reads":[],"writes":[{"key":"rate","value":2}],"actions":[]},"issued":[]},`,
+  `{"id":1,"job":{"sell":["A",5]},"outcome":{"status":"committed","reads":[{"key":"rate","value":2}],"writes":[{"key":"A","value":10}],"actions":["charge A 10"]},"issued":["charge A 100"]},`,
+  `{"id":2,"job":{"sell":["B",6]},"outcome":{"status":"struck","reads":[],"writes":[],"actions":[]},"issued":["charge B 120"]},`,
+  `{"id":3,"job":{"sell":["C",7]},"outcome":{"status":"committed","reads":[{"key":"rate","value":2}],"writes":[{"key":"C","value":14}],"actions":["charge C 14"]},"issued":["charge C 140"]}`,
+  `]}`,
+]
+
+const old_hex: List<Text> = [
+  "82f461abed60a404d85d0881c38f08f200843113a4cd8cd7d1f3a102949179a0024472617465c0b66d606060c1",
+  "f8c20201843113a4cd8cd7d1f3a102949179a00a4141c0b66da102949179a0024472617465614b636861726765",
+  "2041203130614c636861726765204120313030c25ec741410502843113a4cd8cd7d1f360c02f5f6060614c6368",
+  "61726765204220313230c25ec741420603843113a4cd8cd7d1f3a102949179a00e4143c0b66da102949179a002",
+  "4472617465614b6368617267652043203134614c636861726765204320313430c25ec7414307",
+]
+
+test "a history from before settlements loads with its earlier repairs outstanding" {
+  history = each(
+    json.decode_saved<History<Trade>>(old_json.join("")),
+    try bytes.try_decode<History<Trade>>(try codec.from_hex(old_hex.join(""))),
+  )
+
+  expect history.entries.all(entry => entry.settlements().is_empty())
+  expect lines(history.outstanding()) == [
+    "1: undo charge A 100",
+    "1: perform charge A 10",
+    "2: undo charge B 120",
+    "3: undo charge C 140",
+    "3: perform charge C 14",
+  ]
+}
