@@ -1,7 +1,7 @@
-// Repairs a history of a million jobs, checks the answers, and prints how long each step took.
+// Repairs and settles a million jobs, checks the answers, and prints how long each step took.
 
 import json { Json }
-import repair { Amendment, History, Job, Report, Transaction }
+import repair { Amendment, History, Job, Outstanding, Report, Resolution, Settlement, Transaction }
 
 const job_count = 1_000_000
 const account_count = 100_000
@@ -54,6 +54,37 @@ fn confirm_sizes(report: Report<Trade>, revisions: Int, corrections: Int, notice
   confirm("notices", report.notices.size, notices)
 }
 
+fn carried_out(outstanding: Outstanding<Trade>) -> Settlement<Trade> {
+  resolution: Resolution<Trade> = match outstanding.item {
+    :undo(dollars) => :undone(dollars)
+    :perform(dollars) => :performed(dollars)
+  }
+
+  Settlement { id: outstanding.id, reference: "{outstanding.item}", resolution }
+}
+
+fn settle_everything(edit history: History<Trade>) {
+  // Each sale has a refund and a new charge, however many notices it had.
+  batch = timed("list what's outstanding", () => history.outstanding()).map(carried_out)
+  confirm("outstanding items", batch.size, 2 * 999_000)
+
+  timed("settle 100,000, one by one", () => for one in batch[..100_000] { history.settle([one]) })
+  timed("settle the rest", () => history.settle(batch[100_000..]))
+  confirm("items left", history.outstanding().size, 0)
+
+  // This would take hours if each settlement went through the job's earlier ones.
+  for_one_job =
+    List.filled_by(job_count, n => carried_out(Outstanding { id: 0, item: :perform(n) }))
+  timed("settle a million for one job", () => history.settle(for_one_job))
+
+  foreseen =
+    timed("foresee a repair", () => history.outstanding_after([:replace(0, :load_rate(3))]))
+  confirm("items foreseen", foreseen.size, job_count + 2 * 999)
+
+  loaded = timed("save and load those", () => json.decode<History<Trade>>(json.encode(history)))
+  confirm("items loaded", loaded.outstanding().size, job_count)
+}
+
 fn main() {
   var history = History<Trade>.new()
   timed("run", () => for id in 0..job_count { _ = history.run(trade(id)) })
@@ -80,4 +111,6 @@ fn main() {
 
   loaded = timed("save and load", () => json.decode<History<Trade>>(json.encode(history)))
   confirm("the rate plus the balances", loaded.state.values().sum(), 5 + 5 * 999_000)
+
+  settle_everything(edit history)
 }
