@@ -11,7 +11,8 @@ pub data Settlement<J: Job> { id: Int, reference: Text, resolution: Resolution<J
 
 // A job's settlements, oldest first. What stands and what's outstanding follow from these.
 pub data Ledger<J: Job> {
-  settlements: List<Settlement<J>>,
+  // A repair makes several copies of each entry that it revises, and they share this.
+  settlements: Frozen<List<Settlement<J>>>,
   // How many of them came before the job's latest notice, which ended the waivers among those.
   before_notice: Size,
 } where before_notice <= settlements.size
@@ -37,12 +38,14 @@ BadSettlement is Shown {
 // Records a batch in order, whole or not at all. It changes only the entries that the batch names.
 pub fn History.settle(edit self, batch: [Settlement<J>]) fails BadSettlement {
   check_batch(@entries, batch)
-  for settlement in batch { @entries[settlement.id].record(settlement) }
+  for id, settlements in batch.group_by(settlement => settlement.id) {
+    @entries[id].record(settlements)
+  }
 }
 
 // Every settlement of the job, oldest first.
 pub fn Entry.settlements(self) -> [Settlement<J>] {
-  if @ledger is some(ledger) { ledger.settlements } else { [] }
+  if @ledger is some(ledger) { ledger.settlements.value } else { [] }
 }
 
 fn Entry.settled_before_notice(self) -> Int { @ledger?.before_notice else 0 }
@@ -51,11 +54,11 @@ fn Entry.end_waivers(edit self) {
   if edit @ledger is some(ledger) { ledger.before_notice = ledger.settlements.size }
 }
 
-fn Entry.record(edit self, take settlement: Settlement<J>) {
+fn Entry.record(edit self, settlements: [Settlement<J>]) {
   if edit @ledger is some(ledger) {
-    ledger.settlements.push(settlement)
+    ledger.settlements.edit_value(earlier => earlier.extend(settlements))
   } else {
-    @ledger = Ledger { settlements: [settlement], before_notice: 0 }
+    @ledger = Ledger { settlements: Frozen.of(copy settlements), before_notice: 0 }
   }
 }
 

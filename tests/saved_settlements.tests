@@ -62,7 +62,7 @@ test "a ledger's saved form stays as it is" {
 // The entries of `repriced_sales`, with these put in job 1's by hand.
 fn entries_with(settlements: [Settlement<Trade>]) -> List<Entry<Trade>> {
   var entries = copy repriced_sales().entries
-  entries[1].ledger = Ledger { settlements, before_notice: 0 }
+  entries[1].ledger = Ledger { settlements: Frozen.of(copy settlements), before_notice: 0 }
   entries
 }
 
