@@ -11,7 +11,7 @@ import json { Json }
 import tasks
 
 part parts/job, parts/amend, parts/notice, parts/outstanding, parts/settling, parts/saving
-part parts/rules, parts/recording, parts/replay
+part parts/rules, parts/books, parts/recording, parts/replay
 
 // A job as the history has it.
 pub data Entry<J: Job> {
@@ -40,10 +40,22 @@ pub type History<J: Job> {
   // Every entry knows its id, so it's saved with it.
   claim every id, entry in @entries { entry.id == id }
 
+  // No job has undone what didn't stand, or used a reference twice.
+  claim every id, entry in @entries { entry.books().are_sound(id) }
+
   // No method, now or later, drops a job or changes the record of what it issued.
   claim every pub method {
     old @entries.size <= @entries.size
       and every id, entry in old @entries { @entries[id].issued == entry.issued }
+  }
+
+  // Nor does any lose or alter a settlement.
+  claim every pub method {
+    every id, entry in old @entries {
+      @entries.get(id) is some(now)
+        and now.books().up_to(entry.books().settlements.size).settlements
+          == entry.books().settlements
+    }
   }
 
 // What the caller has to carry out for a new job. If it refused, there are no writes or actions.

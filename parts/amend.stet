@@ -55,6 +55,7 @@ pub fn History.repair(edit self, amendments: [Amendment<J>]) -> Report<J> fails 
   claim if fails { identical(self, old self) }
   claim identical(@start, old @start) and @entries.size == before.size
   claim every id, entry in before { @entries[id].issued == entry.issued }
+  claim every id, entry in before { keeps_ledger(entry, @entries[id]) }
   claim if succeeds {
     every id, entry in before { follows_amendments(id, entry, @entries[id], amendments) }
   }
@@ -100,6 +101,10 @@ pub fn History.repair(edit self, amendments: [Amendment<J>]) -> Report<J> fails 
 
   Plan { report, state } = @plan(replacements_by_id(amendments, @entries.size))
   install(edit @entries, report.revisions)
+  prove every id, entry in @entries { entry.books().are_sound(id) } by {
+    a_kept_ledger_stays_sound(before[id], entry, id)
+  }
+
   @state = state
   report
 }
@@ -186,6 +191,10 @@ fn History.plan(self, replacements: Map<Int, J?>) -> Plan<J> {
   claim are_corrections(result.report.corrections, @state, result.state)
   claim are_notices(result.report.notices, @entries, amended)
   claim every _, revision in result.report.revisions { is_genuine(revision.after) }
+  claim every _, revision in result.report.revisions {
+    keeps_ledger(revision.before, revision.after)
+  }
+
   claim result.report.revisions.keys().is_sorted()
   claim result.report.notices.map(notice => notice.id).is_sorted()
 
@@ -203,6 +212,7 @@ fn History.plan(self, replacements: Map<Int, J?>) -> Plan<J> {
 
     invariant all_reads_hold(@start, done) and is_state_after(state, @start, done)
     invariant every _, revision in revisions { is_genuine(revision.after) }
+    invariant every _, revision in revisions { keeps_ledger(revision.before, revision.after) }
     invariant every i in 0..id {
       is_right_revision(revisions.get(i), @entries[i], replacements.get(i), @start, done[..i])
     }
@@ -226,7 +236,9 @@ fn History.plan(self, replacements: Map<Int, J?>) -> Plan<J> {
 
 // Returns none if the entry stands as it is. `amended` is none if the caller left the job alone.
 fn revise<J: Job>(entry: Entry<J>, amended: J??, state: Map<J.Key, J.Value>) -> Revision<J>? {
-  claim if result is some(revision) { is_genuine(revision.after) }
+  claim if result is some(revision) {
+    is_genuine(revision.after) and keeps_ledger(entry, revision.after)
+  }
 
   match amended {
     some(none) => entry.revised(:struck, entry.job, Outcome.struck())

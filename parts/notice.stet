@@ -71,6 +71,11 @@ fn unmatched<T: Key + Owned + Copy>(items: [T], others: [T]) -> List<T> {
 
 // Returns `items` without the earliest of each value, as many as `counts` has for it.
 fn without<T: Key + Owned + Copy>(items: [T], take counts: Map<T, Int>) -> List<T> {
+  proved require every value: T { (counts.get(value) else 0) >= 0 }
+  claim every value: T {
+    result.count_of(value) == max(items.count_of(value) - ((old counts).get(value) else 0), 0)
+  }
+
   var left = List<T>()
   for at, item in items {
     invariant every value: T {

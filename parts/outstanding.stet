@@ -49,8 +49,16 @@ fn Entry.needed(self) -> List<Item<J>> {
 
 // The actions that were issued or recorded as performed, and not recorded as undone, oldest first.
 pub fn Entry.standing(self) -> List<J.Action> {
+  claim every action: J.Action {
+    result.count_of(action) == max(@books().times_standing(action), 0)
+  }
+
   var done = @issued, undone = List<J.Action>()
-  for settlement in @settlements() {
+  for at, settlement in @settlements() {
+    invariant every action: J.Action {
+      done.count_of(action) - undone.count_of(action) == @books().up_to(at).times_standing(action)
+    }
+
     match settlement.resolution {
       :undone(action) => undone.push(action)
       :performed(action) => done.push(action)

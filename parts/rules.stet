@@ -53,7 +53,8 @@ pub spec fn may_be_at<J: Job>(entry: Entry<J>, place: Int) -> Bool {
 }
 
 pub spec fn can_restore<J: Job>(start: Map<J.Key, J.Value>, entries: [Entry<J>]) -> Bool {
-  all_reads_hold(start, entries) and every place, entry in entries { may_be_at(entry, place) }
+  all_reads_hold(start, entries)
+    and every place, entry in entries { may_be_at(entry, place) and entry.books().are_sound(place) }
 }
 
 // Whether `entries` are the `given` ones, each with its place as its id.
@@ -128,6 +129,16 @@ pub spec fn follows_amendments<J: Job>(
       :replace(target, job) => target != id or (not is_struck and identical(after.job, job))
     }
   }
+}
+
+// Whether a repair kept a job's settlements, and ended its waivers just if it gave it a notice.
+pub spec fn keeps_ledger<J: Job>(before: Entry<J>, after: Entry<J>) -> Bool {
+  opaque
+  was = before.books()
+  now = after.books()
+  now.settlements == was.settlements
+    and now.before_notice
+      == if now.due == was.due { was.before_notice } else { was.settlements.size }
 }
 
 // Whether a revision is put down to its amendment, or if it had none, to its first stale read.

@@ -36,8 +36,8 @@ pub fn History.restore(take start: Map<J.Key, J.Value>, take entries: List<Entry
 
   claim succeeds == can_restore(old start, given)
 
-  // A rejection names the first place at which anything is wrong. An entry that has both faults is
-  // out of place.
+  // A rejection names the first place at which anything is wrong. If that entry has several faults,
+  // it names the first of these three.
   claim if fails OutOfPlace { place, saved_id } {
     0 <= place < given.size
       and can_restore(old start, given[..place])
@@ -50,6 +50,14 @@ pub fn History.restore(take start: Map<J.Key, J.Value>, take entries: List<Entry
       and can_restore(old start, given[..id])
       and may_be_at(given[id], id)
       and not reads_hold(given[id], old start, given[..id])
+  }
+
+  claim if fails BadLedger { id, place } {
+    0 <= id < given.size
+      and can_restore(old start, given[..id])
+      and may_be_at(given[id], id)
+      and reads_hold(given[id], old start, given[..id])
+      and given[id].books().first_go_wrong_at(id, place)
   }
 
   claim if succeeds {
@@ -75,41 +83,51 @@ pub fn History.restore(take start: Map<J.Key, J.Value>, take entries: List<Entry
       value_after(start, entries[..id], key) == value_after(start, given[..id], key)
     }
   } by {
-    ids_change_no_value(start, entries[..id], given[..id])
+    only_outcomes_change_values(start, entries[..id], given[..id])
   }
 
   History { start, entries, state }
 }
 
 fn Entry.first_bad_settlement(self, id: Int) -> Int? {
+  claim (result is none) == @books().are_sound(id)
+  claim if result is some(place) { @books().first_go_wrong_at(id, place) }
+
   if @ledger is none { return none }
 
   var tally = Tally.unsettled(self)
   for place, settlement in @settlements() {
+    invariant tally.has_facts_of(@books().up_to(place))
+    invariant every at in 0..place {
+      @books().up_to(at).could_record(id, @books().settlements[at])
+    }
+
     // A waiver isn't judged, since the job may have called for other actions at the time.
     if settlement.id != id
         or tally.objection_to(settlement) is some(:reference_used | :not_standing) {
       return place
     }
 
-    tally.add(settlement)
+    prove @books().up_to(place + 1) == @books().up_to(place).plus([settlement])
+    tally.add(settlement, proof_only(@books().up_to(place)))
   }
 
   none
 }
 
-proof fn ids_change_no_value<J: Job>(
+proof fn only_outcomes_change_values<J: Job>(
   start: Map<J.Key, J.Value>,
   entries: [Entry<J>],
   given: [Entry<J>],
 ) {
-  require are_numbered(entries, given)
+  require entries.size == given.size,
+    every id, entry in given { entries[id].outcome == entry.outcome }
   claim every key: J.Key {
     value_after(start, entries, key) == value_after(start, given, key)
   }
 
   if given.is_empty() { return }
-  ids_change_no_value(start, entries[..given.size - 1], given[..given.size - 1])
+  only_outcomes_change_values(start, entries[..given.size - 1], given[..given.size - 1])
 }
 
 // The present state isn't saved, since it follows from these.

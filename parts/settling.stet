@@ -37,9 +37,56 @@ BadSettlement is Shown {
 
 // Records a batch in order, whole or not at all. It changes only the entries that the batch names.
 pub fn History.settle(edit self, batch: [Settlement<J>]) fails BadSettlement {
+  claim succeeds == can_settle(old @entries, batch)
+  claim if fails problem {
+    is_first_problem(problem, old @entries, batch) and identical(self, old self)
+  }
+
+  claim identical(@start, old @start) and identical(@state, old @state)
+  claim @entries.size == old @entries.size
+
+  // Each job gets its own settlements, in order, and nothing else about it changes.
+  claim if succeeds {
+    every id, entry in old @entries { is_settled(entry, @entries[id], of_job(id, batch)) }
+  }
+
   check_batch(@entries, batch)
-  for id, settlements in batch.group_by(settlement => settlement.id) {
-    @entries[id].record(settlements)
+  prove every id, entry in @entries { entry.books().plus(of_job(id, batch)).are_sound(id) } by {
+    a_good_batch_keeps_books_sound(@entries, batch, id)
+  }
+
+  record_batch(edit @entries, batch)
+
+  // The reads and writes are as they were.
+  prove every id in 0..=@entries.size {
+    every key: J.Key {
+      value_after(@start, @entries[..id], key) == value_after(@start, (old @entries)[..id], key)
+    }
+  } by {
+    only_outcomes_change_values(@start, @entries[..id], (old @entries)[..id])
+  }
+}
+
+fn record_batch<J: Job>(edit entries: List<Entry<J>>, batch: [Settlement<J>]) {
+  proved require every settlement in batch { 0 <= settlement.id < entries.size }
+  claim entries.size == old entries.size
+  claim every id, entry in old entries { is_settled(entry, entries[id], of_job(id, batch)) }
+
+  by_job = batch.group_by(settlement => settlement.id)
+  prove every id, group in by_job { group == of_job(id, batch) and not group.is_empty() }
+  prove every id, _ in by_job { 0 <= id < entries.size }
+  prove every id: Int { by_job.has(id) or of_job(id, batch).is_empty() }
+  for id, settlements in by_job {
+    invariant entries.size == old entries.size
+    invariant every job, entry in old entries {
+      if _rest.has(job) {
+        identical(entries[job], entry)
+      } else {
+        is_settled(entry, entries[job], of_job(job, batch))
+      }
+    }
+
+    entries[id].record(settlements)
   }
 }
 
@@ -55,6 +102,9 @@ fn Entry.end_waivers(edit self) {
 }
 
 fn Entry.record(edit self, settlements: [Settlement<J>]) {
+  proved require not settlements.is_empty()
+  claim is_settled(old self, self, settlements)
+
   if edit @ledger is some(ledger) {
     ledger.settlements.edit_value(earlier => earlier.extend(settlements))
   } else {
@@ -63,13 +113,28 @@ fn Entry.record(edit self, settlements: [Settlement<J>]) {
 }
 
 fn check_batch<J: Job>(entries: [Entry<J>], batch: [Settlement<J>]) {
+  claim succeeds == can_settle(entries, batch)
+  claim if fails problem { is_first_problem(problem, entries, batch) }
+
   var tallies = Map<Int, Tally<J>>()
   for place, settlement in batch {
+    invariant can_settle(entries, batch[..place])
+    invariant every job, before in entries {
+      if tallies.get(job) is some(found) {
+        found.sums_up(before.books().plus(of_job(job, batch[..place])))
+      } else {
+        of_job(job, batch[..place]).is_empty()
+      }
+    }
+
     id = settlement.id
     entry = entries.get(id) else fail BadSettlement { place, id, reason: :unknown_job }
     edit tally = tallies.get_or_insert_by(id, () => entry.tally())
+    prove tally.sums_up(entry.books().plus(of_job(id, batch[..place])))
     if tally.objection_to(settlement) is some(reason) { fail BadSettlement { place, id, reason } }
-    tally.add(settlement)
+    spec books = entry.books().plus(of_job(id, batch[..place]))
+    prove entry.books().plus(of_job(id, batch[..place + 1])) == books.plus([settlement])
+    tally.add(settlement, proof_only(books))
   }
 }
 
@@ -81,8 +146,11 @@ type Tally<J: Job> {
   due: Map<J.Action, Int>,
   waived: Map<Item<J>, Int>,
 }
+  claim every action: J.Action { (@due.get(action) else 0) >= 0 }
 
 fn Tally.unsettled(entry: Entry<J>) -> Tally<J> {
+  claim result.sums_up(entry.books().up_to(0))
+
   Tally {
     references: Set(),
     standing: counts_of(entry.issued),
@@ -92,9 +160,14 @@ fn Tally.unsettled(entry: Entry<J>) -> Tally<J> {
 }
 
 fn Entry.tally(self) -> Tally<J> {
+  claim result.sums_up(@books())
+
   var tally = Tally.unsettled(self)
   for at, settlement in @settlements() {
-    tally.add(settlement)
+    invariant tally.sums_up(@books().up_to(at))
+
+    prove @books().up_to(at + 1) == @books().up_to(at).plus([settlement])
+    tally.add(settlement, proof_only(@books().up_to(at)))
     if at + 1 == @settled_before_notice() { tally.waived.clear() }
   }
 
@@ -102,15 +175,27 @@ fn Entry.tally(self) -> Tally<J> {
 }
 
 fn Tally.objection_to(self, settlement: Settlement<J>) -> Objection? {
+  claim every books: Books<J> {
+    if @sums_up(books) { result == books.objection_to(settlement) }
+  }
+
   if @references.has(settlement.reference) { return :reference_used }
   match settlement.resolution {
-    :undone(action) if (@standing.get(action) else 0) <= 0 => :not_standing
+    :undone(action) if @times_standing(action) == 0 => :not_standing
     :waived(item) if (@waived.get(item) else 0) >= @needed(item) => :not_outstanding
     else => none
   }
 }
 
-fn Tally.add(edit self, settlement: Settlement<J>) {
+// `books` are what the tally sums up so far.
+fn Tally.add(edit self, settlement: Settlement<J>, books: ProofOnly<Books<J>>) {
+  proved require @has_facts_of(books)
+  claim @has_facts_of(books.plus([settlement]))
+  claim if (old self).sums_up(books) and books.settlements.size + 1 != books.before_notice {
+    @sums_up(books.plus([settlement]))
+  }
+
+  proof one_more(books, settlement)
   @references.add(settlement.reference)
   match settlement.resolution {
     :undone(action) => @standing.get_or_insert(action, 0) -= 1
@@ -124,11 +209,14 @@ fn Tally.add(edit self, settlement: Settlement<J>) {
   if edit @waived.get(item) is some(count) { count = min(count, needed) }
 }
 
+// The count is negative only for an entry that a restore would reject.
+fn Tally.times_standing(self, action: J.Action) -> Int { max(@standing.get(action) else 0, 0) }
+
 // How often the item would have to be carried out, if nothing were waived.
 fn Tally.needed(self, item: Item<J>) -> Int {
   match item {
-    :undo(action) => max((@standing.get(action) else 0) - (@due.get(action) else 0), 0)
-    :perform(action) => max((@due.get(action) else 0) - (@standing.get(action) else 0), 0)
+    :undo(action) => max(@times_standing(action) - (@due.get(action) else 0), 0)
+    :perform(action) => max((@due.get(action) else 0) - @times_standing(action), 0)
   }
 }
 
