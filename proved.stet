@@ -4,8 +4,9 @@
 import bytes { Bytes }
 import json { Json }
 import ./repair {
-  Amendment, History, Job, Notice, Report, Saved, Transaction, Entry, are_genuine,
-  depends_only_on_reads, gives, history_is_full_replay, is_state_after, replays_as_recorded,
+  Amendment, History, Job, Notice, Outstanding, Report, Saved, Settlement, Transaction, Entry,
+  are_genuine, depends_only_on_reads, gives, history_is_full_replay, is_outstanding_list,
+  is_state_after, replays_as_recorded,
 }
 import ./proofs/table_job { TableJob, table_job_depends_only_on_reads }
 
@@ -100,6 +101,56 @@ pub fn counted_restore(start: Map<Int, Int>, entries: List<Entry<TableJob>>) -> 
   History.restore(start, entries)
 }
 
+pub fn counted_settle(edit history: History<TableJob>, batch: [Settlement<TableJob>]) {
+  claim TableJob.run never called
+
+  history.settle(batch)
+}
+
+// Someone who carries out a job's outstanding and waived items leaves standing just what it calls
+// for. They never undo what doesn't stand, or undo an action only to perform it again.
+pub proof fn carrying_out_leaves_what_is_due<J: Job>(
+  history: History<J>,
+  id: Int,
+  action: J.Action,
+) {
+  require 0 <= id < history.entries.size
+
+  spec entry = history.entries[id]
+  spec items = entry.outstanding() + entry.waived()
+  spec standing = entry.standing().count_of(action)
+  spec undone = items.count_of(:undo(action))
+  spec performed = items.count_of(:perform(action))
+
+  claim standing - undone + performed == entry.outcome.actions.count_of(action)
+  claim undone <= standing
+  claim undone == 0 or performed == 0
+}
+
+// What's foreseen is what's outstanding once the repair is made.
+pub fn foresee_and_repair<J: Job>(
+  edit history: History<J>,
+  amendments: [Amendment<J>],
+) -> List<Outstanding<J>> {
+  claim if succeeds { is_outstanding_list(result, history.entries) }
+
+  foreseen = history.outstanding_after(amendments)
+  _ = history.repair(amendments)
+  foreseen
+}
+
+// A resent batch never counts twice.
+pub fn settle_twice<J: Job>(edit history: History<J>, batch: [Settlement<J>]) {
+  claim if succeeds { batch.is_empty() }
+
+  history.settle(batch)
+  prove if batch.first() is some(first) {
+    history.entries[first.id].books().has_reference(first.reference)
+  }
+
+  history.settle(batch)
+}
+
 // Someone who follows a notice ends up having done just what is due. They never undo what wasn't
 // done, or undo an action only to perform it again.
 pub proof fn following_a_notice_settles_it<J: Job>(notice: Notice<J>, action: J.Action) {
@@ -130,6 +181,7 @@ pub fn use_every_call(
   edit history: History<LoadRates>,
   job: LoadRates,
   amendments: [Amendment<LoadRates>],
+  batch: [Settlement<LoadRates>],
 ) {
   _ = history.run(job)
   _ = history.preview(amendments)
@@ -137,6 +189,8 @@ pub fn use_every_call(
     _ = notice.no_longer_due() + notice.newly_due()
   }
 
+  _ = history.outstanding() + history.outstanding_after(amendments)
+  history.settle(batch)
   _ = History.restore(history.start, history.entries)
 }
 

@@ -87,6 +87,17 @@ pub spec fn Books.first_go_wrong_at(self, id: Int, place: Int) -> Bool {
   }
 }
 
+// Whether `list` has just the items that are outstanding for these entries, in the history's order.
+pub spec fn is_outstanding_list<J: Job>(list: [Outstanding<J>], entries: [Entry<J>]) -> Bool {
+  list.map(listed => listed.id).is_sorted()
+    and (every listed in list { 0 <= listed.id < entries.size })
+    and every id, entry in entries {
+      every item: Item<J> {
+        list.count_of(Outstanding { id, item }) == entry.books().times_outstanding(item)
+      }
+    }
+}
+
 pub spec fn of_job<J: Job>(id: Int, batch: [Settlement<J>]) -> [Settlement<J>] {
   batch.filter(settlement => settlement.id == id)
 }

@@ -92,6 +92,8 @@ fn record_batch<J: Job>(edit entries: List<Entry<J>>, batch: [Settlement<J>]) {
 
 // Every settlement of the job, oldest first.
 pub fn Entry.settlements(self) -> [Settlement<J>] {
+  claim result == @books().settlements
+
   if @ledger is some(ledger) { ledger.settlements.value } else { [] }
 }
 
