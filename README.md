@@ -3,12 +3,12 @@
 A Stet package for cleaning up after a bad input. It keeps each job's inputs and the values that it
 read and wrote. When you strike out or replace the bad jobs, it reruns only those that read
 something different, and gives you corrections for the present state and a list of the outside
-actions that a person has to look at.
+actions that people have to undo or perform. You record what they did, and it keeps what's left.
 
 Add it with `stet add PATH/TO/THIS/FOLDER acme/repair`, where `acme` is any scope that you like.
 
 ```stet
-import acme/repair { History, Job, Refusal, Transaction }
+import acme/repair { History, Job, Refusal, Settlement, Transaction }
 
 type Trade = load_rate(Int) | sell(euros: Int)
 
@@ -43,9 +43,16 @@ fn main() {
     }
   }
 
-  for notice in report.notices {
-    Console.print("job {notice.id}: undo {notice.no_longer_due()}, do {notice.newly_due()}")
+  for outstanding in history.outstanding() {
+    match outstanding.item {
+      :undo(action) => Console.print("job {outstanding.id}: undo {action}")
+      :perform(action) => Console.print("job {outstanding.id}: perform {action}")
+    }
   }
+
+  // Days later, someone has made the refund.
+  history.settle([Settlement { id: 1, reference: "refund 7", resolution: :undone("charge $100") }])
+  Console.print("items left: {history.outstanding().size}")
 }
 ```
 
@@ -53,7 +60,9 @@ fn main() {
 performing: charge $100
 set rate to 2
 set bank to 10
-job 1: undo ["charge $100"], do ["charge $10"]
+job 1: undo charge $100
+job 1: perform charge $10
+items left: 1
 ```
 
 demo/main.stet is a longer example. Build and run it with
@@ -68,7 +77,11 @@ demo/main.stet is a longer example. Build and run it with
 | `history.repair(amendments)` | Applies each `:strike(id)` and `:replace(id, job)`. The report has `corrections`, `notices`, and `revisions`, which say why each job was touched. It fails if an id is unknown or is given twice. |
 | `history.preview(amendments)` | Returns the same report, and changes nothing. |
 | `history.first_panic(amendments)` | Returns the id of the first job or replacement that would panic in that repair, or none, and changes nothing. It rejects the same batches as `repair`. |
-| `History.restore(start, entries)` | Rebuilds a history without running any job. It fails at the first bad entry: with `OutOfPlace` if that isn't at its id's place, or else with `Inconsistent` if its reads contradict the writes before it. Loading a whole history checks the same. |
+| `history.outstanding()` | Lists what people still have to do, in the history's order. Each has a job's `id` and an `item`, which is `:undo(action)` or `:perform(action)`. |
+| `history.outstanding_after(amendments)` | Returns that list as it would be after the repair, and changes nothing. It runs jobs, panics and rejects batches as `preview` does. |
+| `history.settle(batch)` | Records each `Settlement`, in order, and all of them or none. It fails with a `BadSettlement`, which has the first bad one's `place` in the batch (from 0), its job's `id` and the `reason`. |
+| `history.entries[id].outstanding()` | One job's items: those to undo, oldest first, and then those to perform, in the job's order. An entry also has `standing()`, `waived()` for the items that are still waived, and `settlements()` for all that were ever recorded. |
+| `History.restore(start, entries)` | Rebuilds a history without running any job. It fails at the first bad entry: with `OutOfPlace` if that isn't at its id's place, or else with `Inconsistent` if its reads contradict the writes before it, or else with `BadLedger` if one of its settlements undoes what didn't stand, repeats a reference or has another job's id. Loading a whole history checks the same. |
 | `tx.get`, `tx.put`, `tx.remove`, `tx.request` | All that a job can do. It can also fail with a `Refusal`, which rolls it back. |
 
 - **Every change to the state has to be a job.** If you keep a copy in a database, apply each
@@ -80,19 +93,22 @@ demo/main.stet is a longer example. Build and run it with
   as a limit on memory, the call fails with a `tasks.StopReport`.
 - **Keys, values and actions have to be types that can key a Map.** Use a Decimal (or `bits()`) for
   a float, and a List for a Map. Jobs read by key, and can't list the keys.
-- **Save the history before you perform a receipt's actions, and save a report's notices along with
-  the repaired history,** since each is handed out once. A History, an Entry, a Receipt, and a
+- **Save the history before you perform a receipt's actions, and after each repair or batch of
+  settlements.** A report is handed out once. A History, an Entry, a Receipt, and a
   Report or any of its three parts can be written with `json.encode` or `bytes.encode`, if your four
   types can, unless the value type wraps an optional, as `Int??` and `Box<Int?>` do. A repair
-  changes only the entries in its `revisions`, so save all of those or none.
+  changes only the entries in its `revisions`, and a batch only those that it names, so save all of
+  those or none.
 - **An entry is saved with its id,** so a restore rejects entries that are lost, doubled or out of
-  order. If you save an entry's fields yourself, save its `id` too. There are two limits:
+  order. If you save an entry's fields yourself, save its `id` and its `ledger` too. There are two
+  limits:
   - Entries that are lost from the very end can't be noticed, and new jobs get their ids.
   - An entry that was saved with no id, by an earlier version of this package, can't be checked. It
     takes its place as its id when it's restored, and is saved with it from then on.
 - **Read JSON with `json.decode_saved`.** No reader loads a record that lacks its reads, writes or
-  actions. But `json.decode` skips a misspelled `id` or `value`, and neither reader misses one that
-  was cut out. The entry then looks like an old one, or the write like a removal.
+  actions. But `json.decode` skips a misspelled `id`, `ledger` or `value`, and neither reader misses
+  one that was cut out. The entry then looks like an old one or one with no settlements, or the
+  write like a removal.
 - **Your types can change between releases,** by `stet doc HOW.migrate`, since they're saved with
   their versions. `stet accept` then asks you to vouch for `History:same`. If you save a history
   inside a record of your own, that record's line has to say `is_saved = true`. Whatever was saved
@@ -104,11 +120,43 @@ demo/main.stet is a longer example. Build and run it with
 
 The history is held in memory, and a repair makes one pass over its records. In test/million.stet,
 which has a million small jobs, a repair that reruns 10,000 takes about 50 ms. One that reruns them
-all takes about half a second, as does finding a panic in the last, and the script peaks at 1 GB.
+all takes about half a second, as does finding a panic in the last, and up to there the script peaks at
+1 GB. Listing two million outstanding items takes about 0.15 s, and settling them 0.3 s.
 
 **Keep values small,** since each job's record has a copy of all that it read and wrote. If 10,000
 jobs each add a key to one list, repairing them takes over 3 GB. A large value that's mostly read
 can be a `Frozen`, which the records share until the history is saved and loaded.
+
+## Outstanding actions
+
+**Have people work from `outstanding()`, and not from notices.** A notice says how one repair
+changed what a job calls for, and its `no_longer_due()` and `newly_due()` assume that the last
+notice was carried out. The list goes by what you've recorded.
+
+> **A history that was saved before this package had settlements loads with none.** So its earlier
+> repairs show as outstanding, even if people have carried them out. Record what was done before
+> anyone works from the list, or customers will be refunded and charged twice. And don't go back to
+> the older package once you've settled anything, since it refuses or drops the settlements.
+
+An action *stands* if it was issued or recorded as performed, and hasn't been recorded as undone.
+It's to be undone if it stands and its job doesn't call for it, and to be performed if it's the
+other way around. Equal actions count one by one, and those of different jobs never cancel.
+
+A Settlement has a job's `id`, a `reference` and a `resolution`. It's rejected as `:unknown_job`, or
+else as `:reference_used` if that job already has one with this reference, so a resent batch never
+counts twice. Then it depends on the resolution:
+
+| Resolution | What it says | When it's rejected |
+|-|-|-|
+| `:undone(action)` | A person undid this, whether or not that was outstanding. | `:not_standing` |
+| `:performed(action)` | A person performed this, whether or not that was outstanding. | Never |
+| `:waived(item)` | We leave this item as it is. | `:not_outstanding` |
+
+A waiver takes one item off the list, and changes nothing that stands. It ends when a repair gives
+its job a notice, or when its item is carried out and no equal one is outstanding.
+
+A call of `settle` goes once through the actions and settlements of each job that it names, and
+looks at no other job. So if one job has thousands to settle, give them in batches.
 
 ## What's proved
 

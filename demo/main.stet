@@ -1,6 +1,6 @@
 // A shop loads a wrong exchange rate, trades on it for a while, and then repairs its books.
 
-import repair { History, Job, Refusal, Report, Transaction }
+import repair { History, Job, Outstanding, Refusal, Report, Settlement, Transaction }
 
 type Usd = Decimal(2)
 type Eur = Decimal(2)
@@ -68,10 +68,15 @@ fn print_report(report: Report<ShopJob>) {
   for change in report.corrections {
     Console.print("  {change.key}: {shown(change.before)} becomes {shown(change.after)}")
   }
+}
 
-  Console.print("For a person to look at:")
-  for notice in report.notices {
-    Console.print("  job {notice.id}: undo {notice.no_longer_due()}, do {notice.newly_due()}")
+fn print_items(title: Str, list: [Outstanding<ShopJob>]) {
+  Console.print(title)
+  for outstanding in list {
+    match outstanding.item {
+      :undo(action) => Console.print("  job {outstanding.id}: undo {action}")
+      :perform(action) => Console.print("  job {outstanding.id}: perform {action}")
+    }
   }
 }
 
@@ -89,4 +94,13 @@ fn main() {
 
   for job in later_jobs { _ = submit(edit history, job) }
   print_report(history.repair([:replace(bad_rate, :load_rate(1.10))]))
+  print_items("For a person to do:", history.outstanding())
+
+  // Ann gets her refund, and the landlord may keep the rent.
+  history.settle([
+    Settlement { id: 1, reference: "refund 7041", resolution: :undone(:charge_card("Ann", 1100)) },
+    Settlement { id: 3, reference: "owner's memo", resolution: :waived(:undo(:wire_rent(500))) },
+  ])
+
+  print_items("Still to do, some days later:", history.outstanding())
 }

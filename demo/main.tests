@@ -8,9 +8,12 @@ const ending = """
     job 5: rerun, since it read bank as 600.00, not 110.00
   Corrections:
     bank: 656.00 becomes 166.00
-  For a person to look at:
-    job 1: undo [charge_card("Ann", 1100.00)], do [charge_card("Ann", 110.00)]
-    job 3: undo [wire_rent(500.00)], do []
+  For a person to do:
+    job 1: undo charge_card("Ann", 1100.00)
+    job 1: perform charge_card("Ann", 110.00)
+    job 3: undo wire_rent(500.00)
+  Still to do, some days later:
+    job 1: perform charge_card("Ann", 110.00)
 
   """
 
