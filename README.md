@@ -117,6 +117,8 @@ demo/main.stet is a longer example. Build and run it with
   `Outcome.reads` may be missing from saved data. It was always written, and your data still loads.
   Update the package in a commit of its own, and accept it with the `:lost` words that check prints.
   That changes no data. You can't go back afterward, since the old version refuses the ids.
+- **If you ran `stet accept` before this package had settlements,** `stet check` asks you to vouch
+  for `History:same`. That's safe, since all that was saved still loads.
 
 The history is held in memory, and a repair makes one pass over its records. In test/million.stet,
 which has a million small jobs, a repair that reruns 10,000 takes about 50 ms. One that reruns them
@@ -161,14 +163,16 @@ looks at no other job. So if one job has thousands to settle, give them in batch
 ## What's proved
 
 These hold for any type of job, and for the calls that return. The package's own indexes and sums
-can't panic, but if a job panics, so does the call that ran it, unless that is `first_panic`.
+can't panic, short of counting 2^63 settlements. But if a job panics, so does the call that ran it,
+unless that is `first_panic`.
 
-- After every run, repair or restore, each job's recorded reads are the values that the jobs before
-  it left, and the state is the result of all the recorded writes. Each entry has its place as its
-  id.
-- A restore is rejected exactly if some entry has an id that isn't its place, or read a value that
-  the jobs before it didn't leave. It names the first such place and which fault is there, and an
-  entry that has both is out of place. A restore that succeeds only fills in the missing ids.
+- After every call, each job's recorded reads are the values that the jobs before it left, and the
+  state is the result of all the recorded writes. Each entry has its place as its id. No job has
+  undone what didn't stand, or used a reference twice.
+- A restore is rejected exactly if some entry has an id that isn't its place, read a value that the
+  jobs before it didn't leave, or has a settlement that undoes what didn't stand, repeats a
+  reference or is another job's. It names the first such entry, and the first of those three faults
+  that it has. A restore that succeeds only fills in the missing ids.
 - Whichever of a history's entries you restore, in any order and however often, that succeeds
   exactly if they're its first ones in order. Each id then means the same job as before.
 - `get` returns the job's own latest write to that key, or else the state's value, and then records
@@ -186,9 +190,20 @@ can't panic, but if a job panics, so does the call that ran it, unless that is `
 - Undoing `no_longer_due` and performing `newly_due` takes a person from `due_before` to just
   `due_now`, counting equal actions one by one. They're never asked to undo what wasn't due, or to
   undo an action and perform it again in one notice.
-- `repair`, `preview` and `first_panic` reject a batch exactly if an id is unknown or is given
-  twice, and name such an id. A rejected repair changes nothing, and one that succeeds returns what
-  a preview would have.
+- `repair`, `preview`, `outstanding_after` and `first_panic` reject a batch exactly if an id is
+  unknown or is given twice, and name such an id. A rejected repair changes nothing, and one that
+  succeeds returns what a preview would have.
+- The lists of what stands, what's waived and what's outstanding have each action or item just as
+  often as the rules above say, and the history's list has its jobs in order. What
+  `outstanding_after` lists is what's outstanding once that repair is made.
+- Carrying out a job's outstanding and still waived items would leave standing exactly what it calls
+  for. Nobody is asked to undo what doesn't stand, or both to undo and to perform one action.
+- `settle` rejects a batch exactly if one of the four reasons applies to a settlement, once those
+  before it are taken. It names the first such settlement and its first reason, and changes nothing.
+  A batch that is sent again at once is rejected, unless it's empty.
+- A batch that's accepted adds each settlement to its job's, in order, and changes nothing else. A
+  repair keeps every settlement, and so all that stands, and ends a job's waivers exactly if it
+  gives that job a notice. No call loses or alters a settlement.
 - What a history gives a format to write is enough to rebuild it, with the same start, entries and
   state. For one sample job type, that, an Entry and a Report are proved to read back from JSON and
   from bytes.
@@ -204,7 +219,7 @@ and actions are Ints. See proved.stet and proofs/table_job.stet.
 - After any runs, repairs and restores of its own entries, a history's state equals a full replay of
   its jobs that aren't struck out.
 - A repair or a preview calls job code once for each job that it reports as replaced or rerun, and
-  no more. `run` calls it once. A restore, or a rejected repair or preview, never does.
+  no more. `run` calls it once. A restore, `settle`, or a rejected repair or preview never does.
 - A job is rolled back exactly if it refuses.
 
 For a job of your own type, it's proved that each job that isn't struck out, run on what the jobs
@@ -222,6 +237,9 @@ before it left, does just what its record says. **That assumes two things:**
   repaired, given bad batches, saved and restored, and compared at each step with a separate model
   that replays everything (tests/replay.tests). There and in tests/rerunning.tests, the jobs that
   mustn't be rerun are swapped for ones that panic.
+- The order of one job's items, and of what stands. Generated runs, repairs, batches and restores
+  are compared with a model that keeps plain lists (tests/ledger_model.tests).
+- That a history from before settlements still loads (tests/saved_settlements.tests).
 - Which job `first_panic` names. That is compared with a full replay of generated histories
   (tests/panicking.tests), and tried on five kinds of panic in a release (test/panicking.sh).
 - That a saved record fails to load without its reads, writes or actions (tests/damage.tests), and
@@ -234,5 +252,6 @@ before it left, does just what its record says. **That assumes two things:**
 - That the examples work in a program that has added the package (test/importing.sh).
 - How a status or a failure prints.
 
-One rule is checked at run time, whenever you build or load an Outcome: only a committed job has
-writes or actions, and a struck one has no reads.
+Speed is only measured. Two rules are checked at run time, whenever you build or load an Outcome or
+a Ledger. Only a committed job has writes or actions, and a struck one has no reads. And a ledger's
+`before_notice` is at most the number of its settlements.
