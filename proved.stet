@@ -144,10 +144,6 @@ pub fn settle_twice<J: Job>(edit history: History<J>, batch: [Settlement<J>]) {
   claim if succeeds { batch.is_empty() }
 
   history.settle(batch)
-  prove if batch.first() is some(first) {
-    history.entries[first.id].books().has_reference(first.reference)
-  }
-
   history.settle(batch)
 }
 

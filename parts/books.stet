@@ -196,21 +196,11 @@ proof fn a_good_batch_keeps_books_sound<J: Job>(
   books = entries[id].books().plus(of_job(id, earlier))
   after = entries[id].books().plus(of_job(id, batch))
   if last.id == id {
-    prove after == books.plus([last])
-    prove objection_after(entries, earlier, last) is none
-    prove books.could_record(id, last)
     prove every place in 0..=books.settlements.size { after.up_to(place) == books.up_to(place) }
-  } else {
-    prove after == books
   }
 }
 
 proof fn a_kept_ledger_stays_sound<J: Job>(before: Entry<J>, after: Entry<J>, id: Int) {
   require before.books().are_sound(id), keeps_ledger(before, after), after.issued == before.issued
   claim after.books().are_sound(id)
-
-  prove every place, settlement in before.books().settlements {
-    after.books().up_to(place).could_record(id, settlement)
-      == before.books().up_to(place).could_record(id, settlement)
-  }
 }

@@ -82,8 +82,6 @@ pub fn History.restore(take start: Map<J.Key, J.Value>, take entries: List<Entry
     every key: J.Key {
       value_after(start, entries[..id], key) == value_after(start, given[..id], key)
     }
-  } by {
-    only_outcomes_change_values(start, entries[..id], given[..id])
   }
 
   History { start, entries, state }
@@ -113,21 +111,6 @@ fn Entry.first_bad_settlement(self, id: Int) -> Int? {
   }
 
   none
-}
-
-proof fn only_outcomes_change_values<J: Job>(
-  start: Map<J.Key, J.Value>,
-  entries: [Entry<J>],
-  given: [Entry<J>],
-) {
-  require entries.size == given.size,
-    every id, entry in given { entries[id].outcome == entry.outcome }
-  claim every key: J.Key {
-    value_after(start, entries, key) == value_after(start, given, key)
-  }
-
-  if given.is_empty() { return }
-  only_outcomes_change_values(start, entries[..given.size - 1], given[..given.size - 1])
 }
 
 // The present state isn't saved, since it follows from these.

@@ -62,8 +62,6 @@ pub fn History.settle(edit self, batch: [Settlement<J>]) fails BadSettlement {
     every key: J.Key {
       value_after(@start, @entries[..id], key) == value_after(@start, (old @entries)[..id], key)
     }
-  } by {
-    only_outcomes_change_values(@start, @entries[..id], (old @entries)[..id])
   }
 }
 
@@ -74,10 +72,7 @@ fn record_batch<J: Job>(edit entries: List<Entry<J>>, batch: [Settlement<J>]) {
 
   by_job = batch.group_by(settlement => settlement.id)
   prove every id, group in by_job { group == of_job(id, batch) and not group.is_empty() }
-  prove every id, _ in by_job { 0 <= id < entries.size }
-  prove every id: Int { by_job.has(id) or of_job(id, batch).is_empty() }
   for id, settlements in by_job {
-    invariant entries.size == old entries.size
     invariant every job, entry in old entries {
       if _rest.has(job) {
         identical(entries[job], entry)
@@ -168,7 +163,6 @@ fn Entry.tally(self) -> Tally<J> {
   for at, settlement in @settlements() {
     invariant tally.sums_up(@books().up_to(at))
 
-    prove @books().up_to(at + 1) == @books().up_to(at).plus([settlement])
     tally.add(settlement, proof_only(@books().up_to(at)))
     if at + 1 == @settled_before_notice() { tally.waived.clear() }
   }
