@@ -1,9 +1,12 @@
 # Notes
 
 ## Open questions about the spec
-- **Should a restore reject a saved waiver whose item wasn't outstanding?** Today it loads, can be
-  read, and waives nothing. Damage can cause one, but so can an `upgrade` that makes two actions
-  equal, and rejecting it would lock that history out.
+- **What should taking back do with an earlier record that no longer fits?** Strike a sale, change
+  the rate, and take back the strike: the sale's earlier record used a rate that's gone. Putting it
+  back would break rule 1, so today the job gets back its inputs and is rerun. The call could be
+  rejected instead.
+- **Should a waiver that was made after a repair outlive its taking back?** Today it ends if the job
+  gets a notice, as at any notice, since the decision was about other figures.
 
 ## Rules that must always hold
 1. After a repair, the state is what a full replay of the amended history would give.
@@ -21,6 +24,9 @@
     lost or altered.
 11. Settling runs no job, issues no action and leaves the state alone. A rejected batch changes
     nothing, and a resent batch never counts twice.
+12. Making a repair and taking it back leaves the history exactly as it was.
+13. Taking back issues no action, and if it's rejected it changes nothing. Rules 1 to 5 hold of it
+    as of a repair, with the report's jobs as the amended ones.
 
 ## Other rules
 - Ids count from 0 and never change. A struck job keeps its place, and replacing it brings it back.
@@ -51,3 +57,12 @@
 - References are compared exactly, and may be empty. One stays used after its waiver has ended.
 - A restore rejects a saved settlement that has another job's id.
 - Settling takes no longer among a million jobs than among ten.
+- Taking back also reruns the jobs outside the report that read a value which turns out different,
+  such as those that were run since. Their cause is the stale read.
+- Taking back goes by a job's inputs and results alone. Settling it doesn't count as a change, and
+  nor do later repairs that left it the same again.
+- Taking back keeps every settlement, so what people did for the repair becomes outstanding to undo.
+- The waivers that a repair ended come back only if the job again calls for the actions that they
+  were about, and not those whose items have been carried out since.
+- "The first" job that keeps a report from being taken back is the one with the lowest id.
+- Taking back takes about as long as the repair did.
