@@ -59,6 +59,7 @@ fn print_report(report: Report<ShopJob>) {
       :replaced => "replaced by {revision.after.job}"
       :stale_read(stale) =>
         "rerun, since it read {stale.key} as {shown(stale.before)}, not {shown(stale.after)}"
+      :taken_back => "taken back"
     }
 
     Console.print("  job {id}: {cause}")

@@ -21,7 +21,7 @@ BadAmendment is Shown {
 pub data Change<J: Job> { key: J.Key, before: J.Value?, after: J.Value? }
 
 // Why a job was revised. `stale_read` has the first of its reads that turned out different.
-pub type Cause<J: Job> = struck | replaced | stale_read(Change<J>)
+pub type Cause<J: Job> = struck | replaced | stale_read(Change<J>) | taken_back
 
 pub data Revision<J: Job> { cause: Cause<J>, before: Entry<J>, after: Entry<J> }
 
@@ -30,7 +30,7 @@ pub data Report<J: Job> {
   corrections: List<Change<J>>,
   // The outside actions that need a person's attention, in the history's order.
   notices: List<Notice<J>>,
-  // The jobs that were struck out, replaced or rerun, by id and in the history's order.
+  // The jobs that were struck out, replaced, rerun or taken back, by id and in the history's order.
   revisions: Map<Int, Revision<J>>,
 }
 
@@ -42,7 +42,7 @@ pub fn History.preview(self, amendments: [Amendment<J>]) -> Report<J> fails BadA
   claim succeeds == are_valid(amendments, @entries.size)
   claim if fails problem { is_problem_with(problem, amendments, @entries.size) }
 
-  @plan(replacements_by_id(amendments, @entries.size)).report
+  @plan(replacements_by_id(amendments, @entries.size), Map()).report
 }
 
 // Amends the history, and reruns the jobs that read a value which turns out different. Later jobs
@@ -99,7 +99,7 @@ pub fn History.repair(edit self, amendments: [Amendment<J>]) -> Report<J> fails 
     every _, revision in result.revisions { is_genuine(revision.after) }
   }
 
-  Plan { report, state } = @plan(replacements_by_id(amendments, @entries.size))
+  Plan { report, state } = @plan(replacements_by_id(amendments, @entries.size), Map())
   install(edit @entries, report.revisions)
   prove every id, entry in @entries { entry.books().are_sound(id) } by {
     a_kept_ledger_stays_sound(before[id], entry, id)
@@ -173,8 +173,9 @@ fn Amendment.replacement(self) -> J? {
 
 // Goes through the history in order, with the state that each job should have seen. A job that
 // saw just that contributes its recorded writes, and isn't run. The whole state is at hand because
-// a job that is rerun may read keys that it never read before.
-fn History.plan(self, replacements: Map<Int, J?>) -> Plan<J> {
+// a job that is rerun may read keys that it never read before. `taken_back` has the revisions of a
+// report that's being taken back.
+fn History.plan(self, replacements: Map<Int, J?>, taken_back: Map<Int, Revision<J>>) -> Plan<J> {
   spec amended = with_revisions(@entries, result.report.revisions)
   claim all_reads_hold(@start, amended) and is_state_after(result.state, @start, amended)
   claim every id, _ in result.report.revisions { 0 <= id < @entries.size }
@@ -217,7 +218,13 @@ fn History.plan(self, replacements: Map<Int, J?>) -> Plan<J> {
       is_right_revision(revisions.get(i), @entries[i], replacements.get(i), @start, done[..i])
     }
 
-    if revise(entry, replacements.get(id), state) is some(revision) {
+    revised = if taken_back.get(id) is some(mistake) {
+      entry.taken_back(mistake.before, state)
+    } else {
+      revise(entry, replacements.get(id), state)
+    }
+
+    if revised is some(revision) {
       apply_writes(edit state, revision.after.outcome.writes)
       spec done += [revision.after]
       revisions[id] = revision

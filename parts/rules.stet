@@ -153,6 +153,7 @@ pub spec fn has_right_cause<J: Job>(
     :replaced => was_amended and revision.after.outcome.status is not :struck
     :stale_read(change) =>
       not was_amended and is_first_stale_read(change, revision.before.outcome.reads, start, earlier)
+    :taken_back => false
   }
 }
 
