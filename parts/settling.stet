@@ -14,8 +14,14 @@ pub data Ledger<J: Job> {
   // A repair makes several copies of each entry that it revises, and they share this.
   settlements: Frozen<List<Settlement<J>>>,
   // How many of them came before the job's latest notice, which ended the waivers among those.
+  // Taking back a repair sets this back to the notice before.
   before_notice: Size,
-} where before_notice <= settlements.size
+  // The places of the waivers after those that have ended all the same, since they were about a
+  // repair that was taken back. A ledger that has none is saved without it.
+  overtaken: Frozen<List<Int>>? = none,
+}
+  where before_notice <= settlements.size,
+    overtaken is not some(places) or places.all(place => place < settlements.size)
 
 // If several of these apply to a settlement, the first is given.
 pub type Objection = unknown_job | reference_used | not_standing | not_outstanding
@@ -94,8 +100,15 @@ pub fn Entry.settlements(self) -> [Settlement<J>] {
 
 fn Entry.settled_before_notice(self) -> Int { @ledger?.before_notice else 0 }
 
+fn Entry.overtaken(self) -> [Int] {
+  if @ledger is some(ledger) and ledger.overtaken is some(places) { places.value } else { [] }
+}
+
 fn Entry.end_waivers(edit self) {
-  if edit @ledger is some(ledger) { ledger.before_notice = ledger.settlements.size }
+  if edit @ledger is some(ledger) {
+    ledger.before_notice = ledger.settlements.size
+    ledger.overtaken = none
+  }
 }
 
 fn Entry.record(edit self, settlements: [Settlement<J>]) {
@@ -160,10 +173,16 @@ fn Entry.tally(self) -> Tally<J> {
   claim result.sums_up(@books())
 
   var tally = Tally.unsettled(self)
+  overtaken = Set.of(@overtaken())
   for at, settlement in @settlements() {
     invariant tally.sums_up(@books().up_to(at))
 
-    tally.add(settlement, proof_only(@books().up_to(at)))
+    if settlement.resolution is :waived(_) and overtaken.has(at) {
+      tally.references.add(settlement.reference)
+    } else {
+      tally.add(settlement, proof_only(@books().up_to(at)))
+    }
+
     if at + 1 == @settled_before_notice() { tally.waived.clear() }
   }
 

@@ -44,10 +44,39 @@ fn Entry.is_as_left<J: Job + Equal>(self, left: Entry<J>) -> Bool {
   @outcome == left.outcome and (@job == left.job or (@job != @job and left.job != left.job))
 }
 
-// Only the inputs and results come from `earlier`, since what was issued or settled has happened.
+// What was issued or settled has happened, so that doesn't come from `earlier`.
 fn Entry.taken_back(self, earlier: Entry<J>, state: Map<J.Key, J.Value>) -> Revision<J> {
   // Another repair may have changed a value that only the earlier record read.
   still_fits = first_stale_read(earlier.outcome.reads, state) is none
   outcome = if still_fits { earlier.outcome } else { execute(earlier.job, state) }
-  @revised(:taken_back, earlier.job, outcome)
+  var revision = @revised(:taken_back, earlier.job, outcome)
+
+  // A job that gets no notice keeps its waivers, and the earlier ones were about the earlier list.
+  if outcome.actions != @outcome.actions and outcome.actions == earlier.outcome.actions {
+    revision.after.bring_back_waivers(earlier)
+  }
+
+  revision
+}
+
+// Leaves in force just the waivers that were in force in `earlier`.
+fn Entry.bring_back_waivers(edit self, earlier: Entry<J>) {
+  was = earlier.ledger else return
+  edit ledger = @ledger else return
+
+  // In a report from another history, the same places may hold other waivers.
+  count = was.settlements.size
+  if ledger.settlements.value.first_items(count) != was.settlements.value { return }
+
+  var since = List<Int>()
+  for place in count..ledger.settlements.size {
+    if ledger.settlements.value[place].resolution is :waived(_) { since.push(place) }
+  }
+
+  ledger.before_notice = was.before_notice
+  ledger.overtaken = if since.is_empty() {
+    was.overtaken
+  } else {
+    Frozen.of(earlier.overtaken() + since)
+  }
 }
