@@ -5,13 +5,17 @@ import bytes
 import json
 import random
 import repair {
-  Amendment, BadSettlement, History, Item, Objection, Outstanding, Resolution, Settlement,
+  Amendment, BadReport, BadSettlement, History, Item, Objection, Outstanding, Report, Resolution,
+  Settlement,
 }
 import ./exchange { Trade }
 
 data Books {
+  // What the job requests, unless it's struck out.
+  inputs: List<Text>,
   due: List<Text>,
   standing: List<Text>,
+  is_struck: Bool = false,
   waived: List<Item<Trade>> = [],
   settlements: List<Settlement<Trade>> = [],
 }
@@ -80,8 +84,16 @@ fn check_batch(edit history: History<Trade>, edit model: List<Books>, batch: [Se
   }
 }
 
+// A repair or a taking back, with the books of the job that it revised.
+data PastRepair { report: Report<Trade>, id: Int, before: Books, after: Books }
+
 // The job is struck out if it's to call for nothing.
-fn check_repair(edit history: History<Trade>, edit model: List<Books>, id: Int, due: [Text]) {
+fn check_repair(
+  edit history: History<Trade>,
+  edit model: List<Books>,
+  id: Int,
+  due: [Text],
+) -> PastRepair {
   amendment: Amendment<Trade> = if due.is_empty() {
     :strike(id)
   } else {
@@ -89,9 +101,55 @@ fn check_repair(edit history: History<Trade>, edit model: List<Books>, id: Int, 
   }
 
   foreseen = history.outstanding_after([amendment])
-  for notice in history.repair([amendment]).notices { model[notice.id].waived.clear() }
+  before = model[id]
+  report = history.repair([amendment])
+  for notice in report.notices { model[notice.id].waived.clear() }
   model[id].due = due
+  model[id].is_struck = due.is_empty()
+  if not due.is_empty() { model[id].inputs = due }
   expect history.outstanding() == foreseen
+  PastRepair { report, id, before, after: model[id] }
+}
+
+// Returns none if the report is rejected.
+fn check_taking_back(
+  edit history: History<Trade>,
+  edit model: List<Books>,
+  past: PastRepair,
+) -> PastRepair? {
+  before = model[past.id]
+  entries = copy history.entries
+  if before.inputs != past.after.inputs or before.is_struck != past.after.is_struck {
+    expect history.take_back(past.report) fails BadReport.job_changed(past.id)
+    expect history.entries == entries
+    return none
+  }
+
+  report = history.take_back(past.report)
+  model[past.id] = before.taken_back_to(past.before)
+
+  var taken_back_twice = copy history
+  _ = taken_back_twice.take_back(report)
+  expect taken_back_twice.entries == entries
+  PastRepair { report, id: past.id, before, after: model[past.id] }
+}
+
+// At a notice, the books are as if the repair had never been made, and nothing waived since.
+fn Books.taken_back_to(self, earlier: Books) -> Books {
+  if earlier.due == @due {
+    return Books { ..self, inputs: earlier.inputs, is_struck: earlier.is_struck }
+  }
+
+  var books = earlier
+  for settlement in @settlements[earlier.settlements.size..] {
+    if settlement.resolution is :waived(_) {
+      books.settlements.push(settlement)
+    } else {
+      books.settle(settlement)
+    }
+  }
+
+  books
 }
 
 fn expect_agreement(history: History<Trade>, model: [Books]) {
@@ -108,21 +166,24 @@ fn expect_agreement(history: History<Trade>, model: [Books]) {
   expect history.outstanding() == all
 }
 
-test "any runs, repairs, batches and restores agree with plain lists" (seed: u32) {
+test "any runs, repairs, batches, takings back and restores agree with plain lists" (seed: u32) {
   var rng = random.new(seed), history = History<Trade>.new(), model = List<Books>()
+  var repairs = List<PastRepair>()
   for step in 0..120 {
     // With few jobs and actions, each job has a long past in which equal actions often meet.
     if step % 50 == 0 {
       due = random_actions(edit rng)
       _ = history.run(:request(due))
-      model.push(Books { due, standing: due })
+      model.push(Books { inputs: due, due, standing: due })
     }
 
     match rng.below(20) {
       0 => history = json.decode_saved<History<Trade>>(json.encode(history))
       1 => history = try bytes.try_decode<History<Trade>>(bytes.encode(history))
-      2..=4 =>
-        check_repair(edit history, edit model, rng.below(model.size), random_actions(edit rng))
+      2..=4 => {
+        id = rng.below(model.size)
+        repairs.push(check_repair(edit history, edit model, id, random_actions(edit rng)))
+      }
       else => {
         batch = List.filled_by(1 + rng.below(3), _ => random_settlement(edit rng, model))
         check_batch(edit history, edit model, batch)
@@ -130,6 +191,10 @@ test "any runs, repairs, batches and restores agree with plain lists" (seed: u32
     }
 
     expect_agreement(history, model)
+    if rng.below(5) == 0 and rng.choice(repairs.last_items(3)) is some(past) {
+      if check_taking_back(edit history, edit model, past) is some(next) { repairs.push(next) }
+      expect_agreement(history, model)
+    }
   }
 }
 

@@ -5,7 +5,8 @@ import bytes { Bytes }
 import json { Json }
 import random
 import repair {
-  Amendment, BadAmendment, Cause, Change, Entry, History, Job, Notice, Refusal, Report, Transaction,
+  Amendment, BadAmendment, BadReport, Cause, Change, Entry, History, Job, Notice, Refusal, Report,
+  Transaction,
 }
 
 // With so few keys and values, jobs often meet, and often write the value that was already there.
@@ -101,9 +102,32 @@ fn interpret(program: Program, edit state: Map<Int, Int>) -> Run {
 type Model {
   start: Map<Int, Int>,
   jobs: List<Program?> = [],
+  // Each job's inputs, even if it's struck out.
+  inputs: List<Program> = [],
   issued: List<List<Int>> = [],
   // Each job's actions that stand in the outside world, where a person follows every notice.
   standing: List<List<Int>> = [],
+  repairs: List<PastRepair> = [],
+}
+
+// A job's results follow from its inputs and from what it read.
+data Record { inputs: Program, is_struck: Bool, reads: List<(Int, Int?)> }
+
+// What the model had for each job that a repair, or a taking back, revised.
+data PastRepair {
+  report: Report<Program>,
+  ids: List<Int>,
+  before: List<Record>,
+  after: List<Record>,
+}
+
+fn Model.records(self) -> List<Record> {
+  runs = @replay().runs
+  List.filled_by(runs.size, id => Record {
+    inputs: @inputs[id],
+    is_struck: @jobs[id] is none,
+    reads: runs[id].keys_read.map(key => (key, runs[id].seen.get(key))),
+  })
 }
 
 fn Model.follow(edit self, notice: Notice<Program>) {
@@ -141,6 +165,8 @@ type Step =
   // A batch with one more amendment, whose number says where in the batch it goes.
   | amend_badly(List<Pick>, BadId, Pick)
   | save_and_restore(Format)
+  // The number counts back from the latest report.
+  | take_back(u8)
 
 fn check_steps(start: Map<Int, Int>, steps: [Step]) {
   var history = History<Program>.new(start), model = Model { start }
@@ -148,6 +174,7 @@ fn check_steps(start: Map<Int, Int>, steps: [Step]) {
     match step {
       :run(program) => {
         model.jobs.push(program)
+        model.inputs.push(program)
         sent = model.replay().runs[model.jobs.size - 1].sent
         expect history.run(program).actions == sent
         model.issued.push(sent)
@@ -161,6 +188,10 @@ fn check_steps(start: Map<Int, Int>, steps: [Step]) {
         expect_same(loaded, history)
         history = loaded
       }
+      :take_back(age) => if not model.repairs.is_empty() {
+        past = copy model.repairs[model.repairs.size - 1 - Int(age) % model.repairs.size]
+        check_taking_back(edit history, edit model, past)
+      }
     }
 
     expect history.state == model.replay().state
@@ -169,22 +200,66 @@ fn check_steps(start: Map<Int, Int>, steps: [Step]) {
 }
 
 fn check_repair(edit history: History<Program>, edit model: Model, amended: Map<Int, Program?>) {
-  before = model.replay()
-  for id, job in amended { model.jobs[id] = job }
-  after = model.replay()
+  model_before = model
+  for id, job in amended {
+    model.jobs[id] = job
+    if job is some(program) { model.inputs[id] = program }
+  }
 
   amendments = amended.map(amendment)
   history_before = history
   preview = history.preview(amendments)
   report = history.repair(amendments)
   expect report == preview
+
+  asked = Map<Int, Cause<Program>>.of_pairs(amended.map((id, job) => (id, amendment_cause(job))))
+  causes = check_report(report, asked, history_before, history, model_before, edit model)
+  check_nothing_else_is_run(history_before, amendments, causes)
+}
+
+fn check_taking_back(edit history: History<Program>, edit model: Model, past: PastRepair) {
+  history_before = history
+  records = model.records()
+  if past.ids.first_where(id => records[id] != past.after[id]) is some(id) {
+    expect history.take_back(past.report) fails BadReport.job_changed(id)
+    expect_same(history, history_before)
+    return
+  }
+
+  model_before = model
+  for id in past.ids {
+    model.inputs[id] = past.before[id].inputs
+    model.jobs[id] = if past.before[id].is_struck { none } else { past.before[id].inputs }
+  }
+
+  report = history.take_back(past.report)
+  asked = Map.of(past.ids, id => (id, Cause<Program>.taken_back))
+  causes = check_report(report, asked, history_before, history, model_before, edit model)
+
+  // A job that is taken back may only be run if its earlier record read something else.
+  now = model.records()
+  rerun = causes.keys().filter(id => not asked.has(id) or now[id] != past.before[id])
+  check_taking_back_runs_only(rerun, history_before, past.report)
+}
+
+// Returns the cause for each job that the model revised. `asked` has those that the caller named.
+fn check_report(
+  report: Report<Program>,
+  asked: Map<Int, Cause<Program>>,
+  history_before: History<Program>,
+  history: History<Program>,
+  model_before: Model,
+  edit model: Model,
+) -> Map<Int, Cause<Program>> {
+  before = model_before.replay()
+  after = model.replay()
   expect corrected(before.state, report) == after.state
 
   var causes = List<(Int, Cause<Program>)>()
   var notices = List<(Int, List<Int>, List<Int>, List<Int>)>()
   for id, was in before.runs {
     now = after.runs[id]
-    if cause_to_revise(amended.get(id), was, now) is some(cause) { causes.push((id, cause)) }
+    if (asked.get(id) else stale_read(was, now)) is some(cause) { causes.push((id, cause)) }
     if was.sent != now.sent { notices.push((id, model.issued[id], was.sent, now.sent)) }
   }
 
@@ -196,8 +271,44 @@ fn check_repair(edit history: History<Program>, edit model: Model, amended: Map<
 
   for notice in report.notices { model.follow(notice) }
   expect model.standing.map(actions => actions.sorted()) == after.runs.map(run => run.sent.sorted())
+  expect history.entries.map(entry => entry.job) == model.inputs
+  check_round_trip(history_before, history, report)
 
-  check_nothing_else_is_run(history_before, amendments, Map.of_pairs(causes))
+  ids = causes.map(((id, _)) => id)
+  model.repairs.push(PastRepair {
+    report,
+    ids,
+    before: model_before.records(),
+    after: model.records(),
+  })
+
+  Map.of_pairs(causes)
+}
+
+// Taking a report back at once runs no job, and leaves even the state's keys in their old order.
+fn check_round_trip(before: History<Program>, after: History<Program>, report: Report<Program>) {
+  var history = copy after
+  _ = history.take_back(report)
+  expect_same(history, before)
+  expect history.state.keys() == before.state.keys()
+  check_taking_back_runs_only([], after, report)
+}
+
+// Takes the report back with a tripwire in place of every other job.
+fn check_taking_back_runs_only(
+  ids: [Int],
+  history: History<Program>,
+  take report: Report<Program>,
+) {
+  var entries = copy history.entries
+  for id, edit entry in entries { entry.job.is_tripwire = not ids.has(id) }
+  for id, edit revision in report.revisions {
+    revision.before.job.is_tripwire = not ids.has(id)
+    revision.after.job.is_tripwire = not ids.has(id)
+  }
+
+  var wired = History.restore(history.start, entries)
+  expect wired.take_back(report) succeeds
 }
 
 // Makes the same repair with a tripwire in place of each job that the model has no cause to rerun.
@@ -217,11 +328,11 @@ fn check_nothing_else_is_run(
   expect wired.repair(amendments).revisions.keys() == causes.keys()
 }
 
-fn cause_to_revise(amended: Program??, was: Run, now: Run) -> Cause<Program>? {
-  if amended is some(job) {
-    return if job is none { :struck } else { :replaced }
-  }
+fn amendment_cause(job: Program?) -> Cause<Program> {
+  if job is none { :struck } else { :replaced }
+}
 
+fn stale_read(was: Run, now: Run) -> Cause<Program>? {
   stale = try was.keys_read.keys().first_where(key => was.seen.get(key) != now.seen.get(key))
   :stale_read(Change { key: stale, before: was.seen.get(stale), after: now.seen.get(stale) })
 }
@@ -300,6 +411,7 @@ test "a long history that's repaired many times agrees with a full replay" (seed
       steps.push(:amend(List.filled_by(1 + rng.below(3), _ => random_pick(edit rng))))
     }
 
+    if rng.below(8) == 0 { steps.push(:take_back(u8(rng.below(4)))) }
     if rng.below(8) == 0 { steps.push(random_interruption(edit rng)) }
   }
 
