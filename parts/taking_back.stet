@@ -48,14 +48,12 @@ fn Entry.is_as_left<J: Job + Equal>(self, left: Entry<J>) -> Bool {
 fn Entry.taken_back(self, earlier: Entry<J>, state: Map<J.Key, J.Value>) -> Revision<J> {
   // Another repair may have changed a value that only the earlier record read.
   still_fits = first_stale_read(earlier.outcome.reads, state) is none
-  outcome = if still_fits { earlier.outcome } else { execute(earlier.job, state) }
-  var revision = @revised(:taken_back, earlier.job, outcome)
+  outcome = if still_fits { copy earlier.outcome } else { execute(earlier.job, state) }
 
   // A job that gets no notice keeps its waivers, and the earlier ones were about the earlier list.
-  if outcome.actions != @outcome.actions and outcome.actions == earlier.outcome.actions {
-    revision.after.bring_back_waivers(earlier)
-  }
-
+  revives = outcome.actions != @outcome.actions and outcome.actions == earlier.outcome.actions
+  var revision = @revised(:taken_back, earlier.job, outcome)
+  if revives { revision.after.bring_back_waivers(earlier) }
   revision
 }
 

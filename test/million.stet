@@ -1,4 +1,5 @@
-// Repairs and settles a million jobs, checks the answers, and prints how long each step took.
+// Repairs, takes back and settles a million jobs, checks the answers, and prints how long each step
+// took.
 
 import json { Json }
 import repair { Amendment, History, Job, Outstanding, Report, Resolution, Settlement, Transaction }
@@ -70,6 +71,7 @@ fn settle_everything(edit history: History<Trade>) {
 
   timed("settle 100,000, one by one", () => for one in batch[..100_000] { history.settle([one]) })
   timed("settle the rest", () => history.settle(batch[100_000..]))
+  take_back_rates(edit history, rate_count)
   confirm("items left", history.outstanding().size, 0)
 
   // This would take hours if each settlement went through the job's earlier ones.
@@ -83,6 +85,18 @@ fn settle_everything(edit history: History<Trade>) {
 
   loaded = timed("save and load those", () => json.decode<History<Trade>>(json.encode(history)))
   confirm("items loaded", loaded.outstanding().size, job_count)
+}
+
+// Changes this many rates by mistake, and takes that back.
+fn take_back_rates(edit history: History<Trade>, count: Int) {
+  mistake: List<Amendment<Trade>> =
+    List.filled_by(count, n => :replace(n * jobs_per_rate, :load_rate(7)))
+  total = history.state.values().sum()
+  repaired =
+    timed("replace {count.with_noun("rate", "rates")} by mistake", () => history.repair(mistake))
+  report = timed("take that back", () => history.take_back(repaired))
+  confirm_sizes(report, repaired.revisions.size, repaired.corrections.size, repaired.notices.size)
+  confirm("the total afterward", history.state.values().sum(), total)
 }
 
 fn main() {
@@ -112,5 +126,6 @@ fn main() {
   loaded = timed("save and load", () => json.decode<History<Trade>>(json.encode(history)))
   confirm("the rate plus the balances", loaded.state.values().sum(), 5 + 5 * 999_000)
 
+  for count in [1, rate_count] { take_back_rates(edit history, count) }
   settle_everything(edit history)
 }
