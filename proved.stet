@@ -187,6 +187,7 @@ pub fn use_every_call(
 
   _ = history.outstanding() + history.outstanding_after(amendments)
   history.settle(batch)
+  _ = history.take_back(history.preview(amendments))
   _ = History.restore(history.start, history.entries)
 }
 

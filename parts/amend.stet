@@ -180,20 +180,19 @@ fn History.plan(self, replacements: Map<Int, J?>, taken_back: Map<Int, Revision<
   claim all_reads_hold(@start, amended) and is_state_after(result.state, @start, amended)
   claim every id, _ in result.report.revisions { 0 <= id < @entries.size }
   claim every id, entry in @entries {
-    is_right_revision(
-      result.report.revisions.get(id),
-      entry,
-      replacements.get(id),
-      @start,
-      amended[..id],
-    )
+    found = result.report.revisions.get(id)
+    if taken_back.get(id) is some(mistake) {
+      is_right_taking_back(found, entry, mistake.before, @start, amended[..id])
+    } else {
+      is_right_revision(found, entry, replacements.get(id), @start, amended[..id])
+    }
   }
 
   claim are_corrections(result.report.corrections, @state, result.state)
   claim are_notices(result.report.notices, @entries, amended)
-  claim every _, revision in result.report.revisions { is_genuine(revision.after) }
-  claim every _, revision in result.report.revisions {
-    keeps_ledger(revision.before, revision.after)
+  claim every id, revision in result.report.revisions {
+    taken_back.has(id)
+      or (is_genuine(revision.after) and keeps_ledger(revision.before, revision.after))
   }
 
   claim result.report.revisions.keys().is_sorted()
@@ -212,10 +211,19 @@ fn History.plan(self, replacements: Map<Int, J?>, taken_back: Map<Int, Revision<
     }
 
     invariant all_reads_hold(@start, done) and is_state_after(state, @start, done)
-    invariant every _, revision in revisions { is_genuine(revision.after) }
-    invariant every _, revision in revisions { keeps_ledger(revision.before, revision.after) }
+    invariant every i, revision in revisions { taken_back.has(i) or is_genuine(revision.after) }
+    invariant every i, revision in revisions {
+      taken_back.has(i) or keeps_ledger(revision.before, revision.after)
+    }
+
     invariant every i in 0..id {
-      is_right_revision(revisions.get(i), @entries[i], replacements.get(i), @start, done[..i])
+      taken_back.has(i)
+        or is_right_revision(revisions.get(i), @entries[i], replacements.get(i), @start, done[..i])
+    }
+
+    invariant every i in 0..id {
+      taken_back.get(i) is not some(mistake)
+        or is_right_taking_back(revisions.get(i), @entries[i], mistake.before, @start, done[..i])
     }
 
     revised = if taken_back.get(id) is some(mistake) {

@@ -8,6 +8,7 @@ pub spec data Books<J: Job> {
   due: List<J.Action>,
   settlements: List<Settlement<J>>,
   before_notice: Int,
+  overtaken: List<Int>,
 }
 
 pub spec fn Entry.books(self) -> Books<J> {
@@ -16,6 +17,11 @@ pub spec fn Entry.books(self) -> Books<J> {
     due: @outcome.actions,
     settlements: if @ledger is some(ledger) { ledger.settlements.value } else { [] },
     before_notice: if @ledger is some(ledger) { ledger.before_notice } else { 0 },
+    overtaken: if @ledger is some(ledger) and ledger.overtaken is some(places) {
+      places.value
+    } else {
+      []
+    },
   }
 }
 
@@ -26,6 +32,10 @@ pub spec fn Books.up_to(self, count: Int) -> Books<J> {
 
 pub spec fn Books.plus(self, more: [Settlement<J>]) -> Books<J> {
   Books { ..self, settlements: @settlements + more }
+}
+
+pub spec fn Books.starts_with(self, earlier: Books<J>) -> Bool {
+  @up_to(earlier.settlements.size).settlements == earlier.settlements
 }
 
 pub spec fn Books.has_reference(self, reference: Text) -> Bool {
@@ -46,7 +56,12 @@ pub spec fn Books.times_needed(self, item: Item<J>) -> Int {
   }
 }
 
-// Each waiver since the latest notice counts, until there are more of them than are needed.
+// Whether a notice has ended a waiver at this place, and hasn't been taken back.
+pub spec fn Books.has_ended(self, place: Int) -> Bool {
+  place < @before_notice or @overtaken.has(place)
+}
+
+// Each waiver that no notice has ended counts, until there are more of them than are needed.
 pub spec fn Books.times_waived(self, item: Item<J>) -> Int {
   decreases @settlements.size
   claim 0 <= result <= @times_needed(item)
@@ -54,7 +69,8 @@ pub spec fn Books.times_waived(self, item: Item<J>) -> Int {
   last = @settlements.last() else return 0
   if @settlements.size == @before_notice { return 0 }
   earlier = @up_to(@settlements.size - 1).times_waived(item)
-  min(earlier + if last.resolution == :waived(item) { 1 } else { 0 }, @times_needed(item))
+  counts = last.resolution == :waived(item) and not @overtaken.has(@settlements.size - 1)
+  min(earlier + if counts { 1 } else { 0 }, @times_needed(item))
 }
 
 pub spec fn Books.times_outstanding(self, item: Item<J>) -> Int {
@@ -170,13 +186,14 @@ proof fn one_more<J: Job>(books: Books<J>, next: Settlement<J>) {
     after.times_waived(item)
       == if after.settlements.size == books.before_notice {
         0
-      } else if next.resolution == :waived(item) {
-        min(books.times_waived(item) + 1, after.times_needed(item))
-      } else if next.resolution.item() == item {
-        min(books.times_waived(item), after.times_needed(item))
-      } else {
-        books.times_waived(item)
-      }
+      } else if next.resolution == :waived(item)
+          and not books.overtaken.has(books.settlements.size) {
+            min(books.times_waived(item) + 1, after.times_needed(item))
+          } else if next.resolution.item() == item {
+            min(books.times_waived(item), after.times_needed(item))
+          } else {
+            books.times_waived(item)
+          }
   }
 
   prove after.up_to(books.settlements.size) == books
@@ -201,6 +218,7 @@ proof fn a_good_batch_keeps_books_sound<J: Job>(
 }
 
 proof fn a_kept_ledger_stays_sound<J: Job>(before: Entry<J>, after: Entry<J>, id: Int) {
-  require before.books().are_sound(id), keeps_ledger(before, after), after.issued == before.issued
+  require before.books().are_sound(id), after.issued == before.issued
+  require keeps_ledger(before, after) or keeps_settlements(before, after)
   claim after.books().are_sound(id)
 }

@@ -131,14 +131,102 @@ pub spec fn follows_amendments<J: Job>(
   }
 }
 
+// Whether a job has the same settlements, and unless it got a notice, the very same ledger.
+pub spec fn keeps_settlements<J: Job>(before: Entry<J>, after: Entry<J>) -> Bool {
+  opaque
+  after.books().settlements == before.books().settlements
+    and (after.ledger is none) == (before.ledger is none)
+    and (after.outcome.actions != before.outcome.actions or identical(after.ledger, before.ledger))
+}
+
 // Whether a repair kept a job's settlements, and ended its waivers just if it gave it a notice.
 pub spec fn keeps_ledger<J: Job>(before: Entry<J>, after: Entry<J>) -> Bool {
   opaque
   was = before.books()
   now = after.books()
-  now.settlements == was.settlements
+  keeps_settlements(before, after)
     and now.before_notice
       == if now.due == was.due { was.before_notice } else { was.settlements.size }
+}
+
+// Whether job `id` is there, with the inputs and results of `left`. Inputs that hold a NaN don't
+// equal themselves, and any two such count as the same.
+pub spec fn is_still<J: Job + Equal>(entries: [Entry<J>], id: Int, left: Entry<J>) -> Bool {
+  entry = entries.get(id) else return false
+  entry.outcome == left.outcome
+    and if entry.job == left.job { true } else { entry.job != entry.job and left.job != left.job }
+}
+
+pub spec fn can_take_back<J: Job + Equal>(
+  entries: [Entry<J>],
+  revisions: Map<Int, Revision<J>>,
+) -> Bool {
+  every id, revision in revisions { is_still(entries, id, revision.after) }
+}
+
+// Whether a rejection names the first of a report's jobs that's in the way, and says truly why.
+pub spec fn is_first_obstacle<J: Job + Equal>(
+  problem: BadReport,
+  entries: [Entry<J>],
+  revisions: Map<Int, Revision<J>>,
+) -> Bool {
+  named = match problem {
+    :unknown_job(id) | :job_changed(id) => id
+  }
+
+  revisions.has(named)
+    and (problem is :job_changed(_)) == (0 <= named < entries.size)
+    and every id, revision in revisions {
+      id > named or is_still(entries, id, revision.after) == (id < named)
+    }
+}
+
+// Whether `after` is `before` with the record that it `had`, or if that read something which the
+// `earlier` jobs no longer leave, with a new run of the inputs that it had.
+pub spec fn gets_back<J: Job>(
+  had: Entry<J>,
+  before: Entry<J>,
+  after: Entry<J>,
+  start: Map<J.Key, J.Value>,
+  earlier: [Entry<J>],
+) -> Bool {
+  opaque
+  after.id == before.id
+    and after.issued == before.issued
+    and identical(after.job, had.job)
+    and if reads_hold(had, start, earlier) {
+      identical(after.outcome, had.outcome)
+    } else {
+      after.outcome.status is not :struck and is_genuine(after)
+    }
+}
+
+// Whether a job whose notice gives it back the actions that it `had` is left with just the waivers
+// that it had then. Any other job's ledger is treated as a repair would treat it.
+pub spec fn gets_back_waivers<J: Job>(had: Entry<J>, before: Entry<J>, after: Entry<J>) -> Bool {
+  opaque
+  due = after.outcome.actions
+  if due != before.outcome.actions
+      and due == had.outcome.actions
+      and before.books().starts_with(had.books()) {
+    keeps_settlements(before, after) and has_waivers_of(had, after)
+  } else {
+    keeps_ledger(before, after)
+  }
+}
+
+// Whether every waiver has ended but for those that hadn't in `had`. If nothing has been settled
+// since, the ledger is the very same.
+pub spec fn has_waivers_of<J: Job>(had: Entry<J>, entry: Entry<J>) -> Bool {
+  then = had.books()
+  now = entry.books()
+  (now.settlements != then.settlements
+      or (entry.ledger is none) != (had.ledger is none)
+      or identical(entry.ledger, had.ledger))
+    and every place, settlement in now.settlements {
+      settlement.resolution is not :waived(_)
+        or now.has_ended(place) == (place >= then.settlements.size or then.has_ended(place))
+    }
 }
 
 // Whether a revision is put down to its amendment, or if it had none, to its first stale read.
@@ -253,4 +341,19 @@ spec fn is_right_revision<J: Job>(
       and identical(revision.after.job, entry.job)
       and not reads_hold(entry, start, earlier)
   }
+}
+
+// The same, for an entry that is to get back the record that it `had`.
+spec fn is_right_taking_back<J: Job>(
+  found: Revision<J>?,
+  entry: Entry<J>,
+  had: Entry<J>,
+  start: Map<J.Key, J.Value>,
+  earlier: [Entry<J>],
+) -> Bool {
+  revision = found else return false
+  revision.cause is :taken_back
+    and identical(revision.before, entry)
+    and gets_back(had, entry, revision.after, start, earlier)
+    and gets_back_waivers(had, entry, revision.after)
 }

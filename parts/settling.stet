@@ -178,6 +178,8 @@ fn Entry.tally(self) -> Tally<J> {
     invariant tally.sums_up(@books().up_to(at))
 
     if settlement.resolution is :waived(_) and overtaken.has(at) {
+      proof one_more(@books().up_to(at), settlement)
+      prove @books().up_to(at + 1) == @books().up_to(at).plus([settlement])
       tally.references.add(settlement.reference)
     } else {
       tally.add(settlement, proof_only(@books().up_to(at)))
@@ -206,7 +208,10 @@ fn Tally.objection_to(self, settlement: Settlement<J>) -> Objection? {
 fn Tally.add(edit self, settlement: Settlement<J>, books: ProofOnly<Books<J>>) {
   proved require @has_facts_of(books)
   claim @has_facts_of(books.plus([settlement]))
-  claim if (old self).sums_up(books) and books.settlements.size + 1 != books.before_notice {
+  claim if (old self).sums_up(books)
+      and books.settlements.size + 1 != books.before_notice
+      and not (settlement.resolution is :waived(_)
+        and books.overtaken.has(books.settlements.size)) {
     @sums_up(books.plus([settlement]))
   }
 

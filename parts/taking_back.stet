@@ -19,17 +19,82 @@ BadReport is Shown {
 // read a value which turns out different is rerun.
 pub fn History.take_back<J: Job + Equal>(edit self, repaired: Report<J>) -> Report<J>
     fails BadReport {
+  spec before = old @entries
+
+  claim succeeds == can_take_back(before, repaired.revisions)
+  claim if fails problem {
+    is_first_obstacle(problem, before, repaired.revisions) and identical(self, old self)
+  }
+
+  claim identical(@start, old @start) and @entries.size == before.size
+  claim if succeeds {
+    identical(@entries, with_revisions(before, result.revisions))
+  }
+
+  claim if succeeds {
+    every id, _ in result.revisions { 0 <= id < before.size }
+  }
+
+  // Each of the report's jobs is taken back, and the rest fare as in a repair that leaves them
+  // alone.
+  claim if succeeds {
+    every id, entry in before {
+      found = result.revisions.get(id)
+      if repaired.revisions.get(id) is some(mistake) {
+        is_right_taking_back(found, entry, mistake.before, @start, @entries[..id])
+      } else {
+        is_right_revision(found, entry, none, @start, @entries[..id])
+      }
+    }
+  }
+
+  claim if succeeds {
+    every id, entry in before {
+      repaired.revisions.has(id) or keeps_ledger(entry, @entries[id])
+    }
+  }
+
+  claim every id, entry in before { keeps_settlements(entry, @entries[id]) }
+  claim if succeeds { are_corrections(result.corrections, old @state, @state) }
+  claim if succeeds { are_notices(result.notices, before, @entries) }
+  claim if succeeds {
+    result.revisions.keys().is_sorted() and result.notices.map(notice => notice.id).is_sorted()
+  }
+
+  // As for `repair`, this makes the result a full replay.
+  claim if are_genuine(before)
+      and every _, mistake in repaired.revisions { is_genuine(mistake.before) } {
+    are_genuine(@entries)
+  }
+
   check_report(@entries, repaired.revisions)
   Plan { report, state } = @plan(Map(), repaired.revisions)
   install(edit @entries, report.revisions)
+  prove every id, entry in before { keeps_settlements(entry, @entries[id]) }
+  prove every id, entry in @entries { entry.books().are_sound(id) } by {
+    a_kept_ledger_stays_sound(before[id], entry, id)
+  }
+
   @state = state
   report
 }
 
 fn check_report<J: Job + Equal>(entries: [Entry<J>], revisions: Map<Int, Revision<J>>) {
+  claim succeeds == can_take_back(entries, revisions)
+  claim if fails problem { is_first_obstacle(problem, entries, revisions) }
+
   // Whoever saved the report may not have kept its revisions in order.
   var first: Int? = none
   for id, revision in revisions {
+    invariant first is not some(found)
+      or (revisions.get(found) is some(bad) and not is_still(entries, found, bad.after))
+
+    invariant every other, seen in revisions {
+      _rest.has(other)
+        or is_still(entries, other, seen.after)
+        or (first is some(found) and found <= other)
+    }
+
     if entries.get(id) is some(entry) and entry.is_as_left(revision.after) { continue }
     first = min(id, first else id)
   }
@@ -46,6 +111,8 @@ fn Entry.is_as_left<J: Job + Equal>(self, left: Entry<J>) -> Bool {
 
 // What was issued or settled has happened, so that doesn't come from `earlier`.
 fn Entry.taken_back(self, earlier: Entry<J>, state: Map<J.Key, J.Value>) -> Revision<J> {
+  claim gets_back_waivers(earlier, self, result.after)
+
   // Another repair may have changed a value that only the earlier record read.
   still_fits = first_stale_read(earlier.outcome.reads, state) is none
   outcome = if still_fits { copy earlier.outcome } else { execute(earlier.job, state) }
@@ -59,6 +126,17 @@ fn Entry.taken_back(self, earlier: Entry<J>, state: Map<J.Key, J.Value>) -> Revi
 
 // Leaves in force just the waivers that were in force in `earlier`.
 fn Entry.bring_back_waivers(edit self, earlier: Entry<J>) {
+  spec ended = old @books()
+
+  proved require @books().before_notice == @books().settlements.size
+  claim identical(self, Entry { ..old self, ledger: @ledger })
+  claim @books().settlements == ended.settlements and (@ledger is none) == (old @ledger is none)
+  claim if ended.starts_with(earlier.books()) {
+    has_waivers_of(earlier, self)
+  } else {
+    identical(self, old self)
+  }
+
   was = earlier.ledger else return
   edit ledger = @ledger else return
 
@@ -68,10 +146,17 @@ fn Entry.bring_back_waivers(edit self, earlier: Entry<J>) {
 
   var since = List<Int>()
   for place in count..ledger.settlements.size {
+    invariant every at: Int {
+      since.has(at)
+        == (count <= at < place and ledger.settlements.value[at].resolution is :waived(_))
+    }
+
     if ledger.settlements.value[place].resolution is :waived(_) { since.push(place) }
   }
 
   ledger.before_notice = was.before_notice
+
+  // allow(slow-guard): there are no more places than the settlements that were just compared
   ledger.overtaken = if since.is_empty() {
     was.overtaken
   } else {
