@@ -5,25 +5,33 @@ import bytes { Bytes }
 import json { Json }
 import ./repair {
   Amendment, History, Job, Notice, Outstanding, Report, Saved, Settlement, Transaction, Entry,
-  are_genuine, depends_only_on_reads, gives, history_is_full_replay, is_outstanding_list,
-  is_state_after, replays_as_recorded,
+  are_genuine, depends_only_on_reads, gives, history_is_full_replay, is_genuine,
+  is_outstanding_list, is_state_after, replays_as_recorded,
 }
 import ./proofs/table_job { TableJob, table_job_depends_only_on_reads }
 
-pub type Step = run(TableJob) | repair(List<Amendment<TableJob>>) | restore
+// The number picks one of the reports so far.
+pub type Step = run(TableJob) | repair(List<Amendment<TableJob>>) | take_back(Int) | restore
 
-// Whatever is run, repaired, rejected or restored, the state is that of a full replay.
+// Whatever is run, repaired, taken back, rejected or restored, the state is that of a full replay.
 pub fn history_after(start: Map<Int, Int>, steps: [Step]) -> History<TableJob> {
   claim succeeds and result.state == replayed(result).state
 
-  var history = History<TableJob>.new(start)
+  var history = History<TableJob>.new(start), reports = List<Report<TableJob>>()
   for step in steps {
     // Each record came from a real run of its job, which is all that `replayed` needs.
     invariant are_genuine(history.entries)
+    invariant every report in reports {
+      every _, revision in report.revisions { is_genuine(revision.before) }
+    }
 
     match step {
       :run(job) => _ = history.run(job)
-      :repair(amendments) => _ = history.repair(amendments) catch _ { continue }
+      :repair(amendments) => reports.push(history.repair(amendments) catch _ { continue })
+      :take_back(at) => {
+        report = history.take_back(reports.get(at) else continue) catch _ { continue }
+        reports.push(report)
+      }
       :restore => history = History.restore(copy history.start, copy history.entries)
     }
   }
@@ -89,6 +97,12 @@ pub fn counted_preview(
   history.preview(amendments)
 }
 
+pub fn counted_take_back(edit history: History<TableJob>, repaired: Report<TableJob>) {
+  claim if fails { TableJob.run never called }
+
+  _ = history.take_back(repaired)
+}
+
 pub fn counted_run(edit history: History<TableJob>, job: TableJob) {
   claim TableJob.run.calls.size == 1
 
@@ -137,6 +151,35 @@ pub fn foresee_and_repair<J: Job>(
   foreseen = history.outstanding_after(amendments)
   _ = history.repair(amendments)
   foreseen
+}
+
+// Making a repair and taking it back leaves the history exactly as it was.
+pub fn repair_and_take_back<J: Job + Equal>(edit history: History<J>, amendments: [Amendment<J>]) {
+  claim succeeds
+  claim identical(history.start, old history.start)
+  claim identical(history.entries, old history.entries)
+  claim history.state == old history.state
+
+  spec original = history.entries
+  report = history.repair(amendments) catch _ { return }
+  spec repaired = history.entries
+  _ = history.take_back(report)
+  prove every id, entry in original {
+    if identical(history.entries[..id], original[..id]) { identical(history.entries[id], entry) }
+  }
+
+  proof same_if_each_follows(history.entries, original, original.size)
+}
+
+proof fn same_if_each_follows<J: Job>(entries: [Entry<J>], others: [Entry<J>], count: Int) {
+  require 0 <= count <= others.size, entries.size == others.size
+  require every id, other in others {
+    if identical(entries[..id], others[..id]) { identical(entries[id], other) }
+  }
+
+  claim identical(entries[..count], others[..count])
+
+  if count > 0 { same_if_each_follows(entries, others, count - 1) }
 }
 
 // A resent batch never counts twice.

@@ -27,4 +27,7 @@ test "a table's writes, actions and refusal follow what it reads, through a repa
   struck = history_after(start, steps + [:repair([:strike(0)])])
   expect replayed(struck).state == start
   expect struck.entries[1].outcome.status == :refused("no rate")
+
+  taken_back = history_after(start, steps + [:repair([:strike(0)]), :take_back(0)])
+  expect replayed(taken_back).state == Map.of_pairs([(0, 9), (1, 90)])
 }
