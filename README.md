@@ -4,6 +4,7 @@ A Stet package for cleaning up after a bad input. It keeps each job's inputs and
 read and wrote. When you strike out or replace the bad jobs, it reruns only those that read
 something different, and gives you corrections for the present state and a list of the outside
 actions that people have to undo or perform. You record what they did, and it keeps what's left.
+If a repair was itself a mistake, you can take it back.
 
 Add it with `stet add PATH/TO/THIS/FOLDER acme/repair`, where `acme` is any scope that you like.
 
@@ -53,6 +54,13 @@ fn main() {
   // Days later, someone has made the refund.
   history.settle([Settlement { id: 1, reference: "refund 7", resolution: :undone("charge $100") }])
   Console.print("items left: {history.outstanding().size}")
+
+  // Someone strikes the rate by accident. The repair's report is all it takes to put that right.
+  accident = history.repair([:strike(bad)])
+  Console.print("after the accident: {history.state}")
+  taken_back = history.take_back(accident)
+  Console.print("after taking it back: {history.state}")
+  Console.print("entries to save: {taken_back.revisions.keys()}")
 }
 ```
 
@@ -63,6 +71,9 @@ set bank to 10
 job 1: undo charge $100
 job 1: perform charge $10
 items left: 1
+after the accident: Map {}
+after taking it back: Map { "rate": 2, "bank": 10 }
+entries to save: [0, 1]
 ```
 
 demo/main.stet is a longer example. Build and run it with
@@ -76,6 +87,7 @@ demo/main.stet is a longer example. Build and run it with
 | `history.run(job)` | Runs and records a job. The receipt has its `id`, `status`, `writes`, and the `actions` for you to perform. |
 | `history.repair(amendments)` | Applies each `:strike(id)` and `:replace(id, job)`. The report has `corrections`, `notices`, and `revisions`, which say why each job was touched. It fails if an id is unknown or is given twice. |
 | `history.preview(amendments)` | Returns the same report, and changes nothing. |
+| `history.take_back(report)` | Takes back the repair that gave this report, and returns a report like a repair's. It fails with a `BadReport`, which is `:unknown_job(id)` or `:job_changed(id)`. See "Taking back a repair". |
 | `history.first_panic(amendments)` | Returns the id of the first job or replacement that would panic in that repair, or none, and changes nothing. It rejects the same batches as `repair`. |
 | `history.outstanding()` | Lists what people still have to do, in the history's order. Each has a job's `id` and an `item`, which is `:undo(action)` or `:perform(action)`. |
 | `history.outstanding_after(amendments)` | Returns that list as it would be after the repair, and changes nothing. It runs jobs, panics and rejects batches as `preview` does. |
@@ -93,12 +105,12 @@ demo/main.stet is a longer example. Build and run it with
   as a limit on memory, the call fails with a `tasks.StopReport`.
 - **Keys, values and actions have to be types that can key a Map.** Use a Decimal (or `bits()`) for
   a float, and a List for a Map. Jobs read by key, and can't list the keys.
-- **Save the history before you perform a receipt's actions, and after each repair or batch of
-  settlements.** A report is handed out once. A History, an Entry, a Receipt, and a
-  Report or any of its three parts can be written with `json.encode` or `bytes.encode`, if your four
-  types can, unless the value type wraps an optional, as `Int??` and `Box<Int?>` do. A repair
-  changes only the entries in its `revisions`, and a batch only those that it names, so save all of
-  those or none.
+- **Save the history before you perform a receipt's actions, and after each repair, taking back or
+  batch of settlements.** A report is handed out once, so keep it if you may take it back. A
+  History, an Entry, a Receipt, and a Report or any of its three parts can be written with
+  `json.encode` or `bytes.encode`, if your four types can, unless the value type wraps an optional,
+  as `Int??` and `Box<Int?>` do. A repair or a taking back changes only the entries in its
+  `revisions`, and a batch only those that it names, so save all of those or none.
 - **An entry is saved with its id,** so a restore rejects entries that are lost, doubled or out of
   order. If you save an entry's fields yourself, save its `id` and its `ledger` too. There are two
   limits:
@@ -118,12 +130,15 @@ demo/main.stet is a longer example. Build and run it with
   Update the package in a commit of its own, and accept it with the `:lost` words that check prints.
   That changes no data. You can't go back afterward, since the old version refuses the ids.
 - **If you ran `stet accept` before this package had settlements,** `stet check` asks you to vouch
-  for `History:same`. That's safe, since all that was saved still loads.
+  for `History:same`. That's safe, since all that was saved still loads. The same goes if you ran it
+  before there was `take_back`. A `match` on a `Cause` then needs an arm for `:taken_back` too. Don't
+  go back once you've taken anything back, since the older package could revive ended waivers.
 
 The history is held in memory, and a repair makes one pass over its records. In test/million.stet,
 which has a million small jobs, a repair that reruns 10,000 takes about 50 ms. One that reruns them
 all takes about half a second, as does finding a panic in the last, and up to there the script peaks at
 1 GB. Listing two million outstanding items takes about 0.15 s, and settling them 0.3 s.
+Taking a repair back takes one to two times as long as making it, and needs room for both reports.
 
 **Keep values small,** since each job's record has a copy of all that it read and wrote. If 10,000
 jobs each add a key to one list, repairing them takes over 3 GB. A large value that's mostly read
@@ -154,11 +169,42 @@ counts twice. Then it depends on the resolution:
 | `:performed(action)` | A person performed this, whether or not that was outstanding. | Never |
 | `:waived(item)` | We leave this item as it is. | `:not_outstanding` |
 
-A waiver takes one item off the list, and changes nothing that stands. It ends when a repair gives
-its job a notice, or when its item is carried out and no equal one is outstanding.
+A waiver takes one item off the list, and changes nothing that stands. It ends when its job gets a
+notice, or when its item is carried out and no equal one is outstanding.
+
+**A restore doesn't check that a saved waiver's item was outstanding.** One whose item wasn't, which
+damage or an `upgrade` can cause, still loads and can be read, but it waives nothing.
 
 A call of `settle` goes once through the actions and settlements of each job that it names, and
 looks at no other job. So if one job has thousands to settle, give them in batches.
+
+## Taking back a repair
+
+`history.take_back(report)` gives each job that the report revised its earlier record: its inputs,
+its results, whether it was struck out, and the waivers that the repair ended. If nothing has
+happened since, that runs no job and leaves the history exactly as it was. The report may have been
+saved and loaded, even by an earlier version of this package, and it needn't be the latest.
+
+You get a report like a repair's, in which those jobs' cause is `:taken_back`. Apply its
+corrections and save the entries in its `revisions`. You can take it back in turn.
+
+It's rejected, and changes nothing, if one of the report's jobs is unknown or no longer has the
+inputs and results that the repair left it with. The `BadReport` names the first such job.
+
+If the history has moved on since the repair:
+
+- **The state is still that of a full replay.** A job outside the report, such as a sale that was
+  made at the mistaken rate, is rerun if a value that it read turns out different. So is one of the
+  report's jobs, on its earlier inputs, if another repair has changed what its earlier record read.
+  If a job then panics, so does the call.
+- **No settlement is taken back, and no action is issued.** If people have carried out the repair,
+  undoing their work becomes outstanding.
+- **A job that gets a notice loses the waivers that were made since.** Those that the repair ended
+  come back if the job calls for its earlier actions again, unless their items have been carried
+  out. A job that gets no notice keeps the waivers that it has.
+
+Inputs are compared with `==`, so this call needs a job type that has it. Two inputs that each hold
+a NaN can't be told apart, and count as the same if their results are.
 
 ## What's proved
 

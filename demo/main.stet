@@ -104,4 +104,9 @@ fn main() {
   ])
 
   print_items("Still to do, some days later:", history.outstanding())
+
+  // Someone strikes out Ann's sale by accident, and takes that back.
+  accident = history.repair([:strike(1)])
+  print_report(history.take_back(accident))
+  print_items("Still to do, as before the accident:", history.outstanding())
 }

@@ -14,6 +14,14 @@ const ending = """
     job 3: undo wire_rent(500.00)
   Still to do, some days later:
     job 1: perform charge_card("Ann", 110.00)
+  What the mistake reached:
+    job 1: taken back
+    job 3: taken back
+    job 5: taken back
+  Corrections:
+    bank: 56.00 becomes 166.00
+  Still to do, as before the accident:
+    job 1: perform charge_card("Ann", 110.00)
 
   """
 
