@@ -120,7 +120,7 @@ demo/main.stet is a longer example. Build and run it with
 - **Read JSON with `json.decode_saved`.** No reader loads a record that lacks its reads, writes or
   actions. But `json.decode` skips a misspelled `id`, `ledger` or `value`, and neither reader misses
   one that was cut out. The entry then looks like an old one or one with no settlements, or the
-  write like a removal.
+  write like a removal. So too for a ledger's `overtaken`, without which ended waivers count again.
 - **Your types can change between releases,** by `stet doc HOW.migrate`, since they're saved with
   their versions. `stet accept` then asks you to vouch for `History:same`. If you save a history
   inside a record of your own, that record's line has to say `is_saved = true`. Whatever was saved
@@ -131,8 +131,8 @@ demo/main.stet is a longer example. Build and run it with
   That changes no data. You can't go back afterward, since the old version refuses the ids.
 - **If you ran `stet accept` before this package had settlements,** `stet check` asks you to vouch
   for `History:same`. That's safe, since all that was saved still loads. The same goes if you ran it
-  before there was `take_back`. A `match` on a `Cause` then needs an arm for `:taken_back` too. Don't
-  go back once you've taken anything back, since the older package could revive ended waivers.
+  before there was `take_back`. A `match` on a `Cause` then needs an arm for `:taken_back` too.
+  Don't go back once you've taken anything back, since the older package could revive ended waivers.
 
 The history is held in memory, and a repair makes one pass over its records. In test/million.stet,
 which has a million small jobs, a repair that reruns 10,000 takes about 50 ms. One that reruns them
@@ -250,6 +250,18 @@ unless that is `first_panic`.
 - A batch that's accepted adds each settlement to its job's, in order, and changes nothing else. A
   repair keeps every settlement, and so all that stands, and ends a job's waivers exactly if it
   gives that job a notice. No call loses or alters a settlement.
+- Making a repair and taking it back at once is never rejected, and leaves the same start, entries
+  and state as before, settlements and waivers included.
+- `take_back` rejects a report exactly if one of its jobs is unknown or has other inputs or results,
+  as `==` sees them and with the limit on NaNs above. It names the lowest such id and which of the
+  two it is, and changes nothing.
+- Otherwise each of the report's jobs is revised as taken back, and has its earlier inputs. It has
+  its earlier results exactly if what they read still holds. Any other job is revised exactly if a
+  value that it read turns out different. The corrections and notices are right, as for a repair,
+  and nothing changes in what was issued or settled.
+- A job that's taken back, and whose notice gives it its earlier actions again, is left with just
+  the waivers that no notice had ended before the repair, provided that its settlements start with
+  those in the report. For any other job, taking back ends its waivers exactly if it gets a notice.
 - What a history gives a format to write is enough to rebuild it, with the same start, entries and
   state. For one sample job type, that, an Entry and a Report are proved to read back from JSON and
   from bytes.
@@ -262,10 +274,11 @@ The prover can't look inside your job's code. So these are proved for every *tab
 up each of its calls, and whether to refuse, by the answers that it has had so far. Its keys, values
 and actions are Ints. See proved.stet and proofs/table_job.stet.
 
-- After any runs, repairs and restores of its own entries, a history's state equals a full replay of
-  its jobs that aren't struck out.
+- After any runs, repairs, takings back of its own reports and restores of its own entries, a
+  history's state equals a full replay of its jobs that aren't struck out.
 - A repair or a preview calls job code once for each job that it reports as replaced or rerun, and
-  no more. `run` calls it once. A restore, `settle`, or a rejected repair or preview never does.
+  no more. `run` calls it once. A restore, `settle`, or a rejected repair, preview or taking back
+  never does.
 - A job is rolled back exactly if it refuses.
 
 For a job of your own type, it's proved that each job that isn't struck out, run on what the jobs
@@ -273,19 +286,23 @@ before it left, does just what its record says. **That assumes two things:**
 
 - Your job acts like a table, so its outcome depends only on its inputs and on what `get` tells it.
   This rests on the compiler, which gives it no ports and no other way to see the state.
-- A restored history's records came from the same job code. Nothing checks this. If the code has
-  changed, replace each job that isn't struck out with itself. A preview of that batch shows what
-  the change would do, and each record that a repair makes is proved to come from today's code.
+- A restored history's records, and those in a report that you take back, came from the same job
+  code. Nothing checks this. If the code has changed, replace each job that isn't struck out with
+  itself. A preview of that batch shows what the change would do, and each record that a repair
+  makes is proved to come from today's code.
 
 ## What's only tested
 
 - The three rules about table jobs, for jobs that are written as code. Generated histories are run,
-  repaired, given bad batches, saved and restored, and compared at each step with a separate model
-  that replays everything (tests/replay.tests). There and in tests/rerunning.tests, the jobs that
-  mustn't be rerun are swapped for ones that panic.
-- The order of one job's items, and of what stands. Generated runs, repairs, batches and restores
-  are compared with a model that keeps plain lists (tests/ledger_model.tests).
-- That a history from before settlements still loads (tests/saved_settlements.tests).
+  repaired, taken back, given bad batches, saved and restored, and compared at each step with a
+  separate model that replays everything (tests/replay.tests). There and in tests/rerunning.tests,
+  the jobs that mustn't be rerun are swapped for ones that panic.
+- That taking back runs no job whose record still fits, that it leaves the state's keys in their
+  earlier order, and that taking it back in turn is exact too (tests/replay.tests).
+- The order of one job's items, and of what stands. Generated runs, repairs, takings back, batches
+  and restores are compared with a model that keeps plain lists (tests/ledger_model.tests).
+- That a history from before settlements still loads (tests/saved_settlements.tests), and that a
+  report from an earlier version can be taken back (tests/saved_reports.tests).
 - Which job `first_panic` names. That is compared with a full replay of generated histories
   (tests/panicking.tests), and tried on five kinds of panic in a release (test/panicking.sh).
 - That a saved record fails to load without its reads, writes or actions (tests/damage.tests), and
@@ -300,4 +317,5 @@ before it left, does just what its record says. **That assumes two things:**
 
 Speed is only measured. Two rules are checked at run time, whenever you build or load an Outcome or
 a Ledger. Only a committed job has writes or actions, and a struck one has no reads. And a ledger's
-`before_notice` is at most the number of its settlements.
+`before_notice` is at most the number of its settlements, and its `overtaken` places are below that
+number.
