@@ -191,8 +191,11 @@ fn History.plan(self, replacements: Map<Int, J?>, taken_back: Map<Int, Revision<
   claim are_corrections(result.report.corrections, @state, result.state)
   claim are_notices(result.report.notices, @entries, amended)
   claim every id, revision in result.report.revisions {
-    taken_back.has(id)
-      or (is_genuine(revision.after) and keeps_ledger(revision.before, revision.after))
+    taken_back.has(id) or is_genuine(revision.after)
+  }
+
+  claim every id, revision in result.report.revisions {
+    taken_back.has(id) or keeps_ledger(revision.before, revision.after)
   }
 
   claim result.report.revisions.keys().is_sorted()
