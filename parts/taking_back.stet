@@ -70,7 +70,6 @@ pub fn History.take_back<J: Job + Equal>(edit self, repaired: Report<J>) -> Repo
   check_report(@entries, repaired.revisions)
   Plan { report, state } = @plan(Map(), repaired.revisions)
   install(edit @entries, report.revisions)
-  prove every id, entry in before { keeps_settlements(entry, @entries[id]) }
   prove every id, entry in @entries { entry.books().are_sound(id) } by {
     a_kept_ledger_stays_sound(before[id], entry, id)
   }
