@@ -57,12 +57,8 @@
 - References are compared exactly, and may be empty. One stays used after its waiver has ended.
 - A restore rejects a saved settlement that has another job's id.
 - Settling takes no longer among a million jobs than among ten.
-- Taking back also reruns the jobs outside the report that read a value which turns out different,
-  such as those that were run since. Their cause is the stale read.
+- A job outside the report that taking back reruns has the stale read as its cause.
 - Taking back goes by a job's inputs and results alone. Settling it doesn't count as a change, and
   nor do later repairs that left it the same again.
-- Taking back keeps every settlement, so what people did for the repair becomes outstanding to undo.
-- The waivers that a repair ended come back only if the job again calls for the actions that they
-  were about, and not those whose items have been carried out since.
-- "The first" job that keeps a report from being taken back is the one with the lowest id.
-- Taking back takes about as long as the repair did.
+- A report from another history is accepted if its jobs match. It brings back no waiver for a job
+  whose settlements don't start with those in the report.
