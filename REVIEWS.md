@@ -1,0 +1,63 @@
+# Reviews
+
+## 2027-01-08, of commit 0a806b0
+
+Two bugs, both of speed. I found no wrong answer that the spec, README.md or NOTES.md rules out.
+
+### What I tried
+- 1,783 random histories of 150 steps, with jobs that depend on each other: runs, repairs, waivers,
+  settlements, and taking back old, repeated and saved reports. After each step, a database kept
+  only from receipts, corrections and revisions matched a full replay. Taking back in turn, and
+  taking back four repairs from the last to the first, were exact.
+- Saving a history and a report in both formats and then taking it back, with 16 pairs of key and
+  value types, such as optionals, tuples, bytes, Decimals, Moments and `()`. All were exact.
+- As an importer: the gaps that README.md and NOTES.md name, and timings with one argument changed.
+
+### Bugs
+Both were timed with `stet build`, in a program that has added the package.
+
+**1. Taking back a repair that took a second takes minutes, if the jobs share a large `Frozen`.**
+
+- Input: `Trade = load_rate(Int) | sell(item: Text, prices: Frozen<Map<Text, F64>>)`. A sale reads
+  the rate, looks up one price and requests a charge. Run `load_rate(20)` and a million sales, all
+  with the same Frozen of 20,000 prices. Replace the rate with 2, and take that back.
+- Right: about as long as the repair. The ticket asks for that, and README.md says one to two times.
+- Seen: the repair took 1.3 s, and taking it back **132 s**. With 200,000 sales it was 0.25 s and
+  26 s, and the same with Int prices.
+- It also happens when the Frozen is a value in the state, as README.md advises. In the history of
+  bug 2, striking the price list took 0.9 s, and taking that back **69 s**.
+
+**2. Every repair takes over a minute, however small, if the jobs read a large `Frozen` value.**
+
+- Input: `Value = Frozen<List<(Text, Int)>>`. Job 0 puts a list of 50,000 prices, `("item {i}", i +
+  1)`, under one key. A million sales each get that key and request one price. Strike the last sale.
+- Right: well under a second. One job is revised and none is rerun, and running all the jobs took
+  0.3 s. README.md recommends a Frozen for just this: a large value that's mostly read.
+- Seen: **68 s**. The same strike took 45 ms with 10 prices, and 32 ms with 50,000 in a
+  `Frozen<List<Int>>`. With 200,000 sales and 20,000 prices, even `preview([])` took 5.4 s.
+
+### For the owner to decide
+Each is allowed by the ticket, README.md or NOTES.md, but could hurt. "The shop" is the ticket's.
+
+1. **A waiver that comes back can hide a missing charge.** In the shop, replace the rate with 2 and
+   waive all six items, so C keeps the charge of 140 in place of 14. Strike the rate by accident,
+   record that C140 was refunded, as the list asks, and take the strike back. The waiver of
+   "perform C14" is back, so C has paid nothing and nothing is outstanding. README.md says that
+   undoing people's work becomes outstanding. Should a job's waivers stay ended once someone has
+   acted on the repair?
+2. **A damaged report is taken back without warning.** Save the report of striking job 3, change its
+   earlier write of 140 to 14, and load it with `json.decode_saved`. Taking it back sets C to 14,
+   which no replay gives. With the `value` cut out, C stays absent. Nothing is outstanding either
+   way.
+3. **Another history's report is accepted.** Elsewhere, replace job 0's rate of 99 with 20. Give
+   that report to the shop, and its rate becomes 99, which it never had, and all three sales are
+   repriced. No call previews a taking back, short of trying it on a copy of the history.
+4. **A NaN in a job's inputs lets taking back erase a later repair.** Replace `note("A", NaN)` with
+   `note("B", NaN)` and then `note("C", NaN)`, all with the same results. Taking back the first
+   repair succeeds and leaves A, where it would otherwise be rejected as changed.
+5. **Nothing names the job that panics in a taking back.** Replace a rate of 0 with 2, run a job
+   that divides by the rate, and take the repair back. It panics, and `first_panic` takes no report.
+6. **A resent taking back can undo a later decision.** Strike job 2, take that back, and strike it
+   again on purpose. The first report is accepted again, and brings the sale back.
+7. **Two losses in saved data go unnoticed,** as README.md says. With a `ledger` cut out, a refund
+   that was made is outstanding again. With the last entry lost, a new job gets its id.
