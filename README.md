@@ -212,67 +212,84 @@ These hold for any type of job, and for the calls that return. The package's own
 can't panic, short of counting 2^63 settlements. But if a job panics, so does the call that ran it,
 unless that is `first_panic`.
 
+**Running**
+
+- `get` returns the job's own latest write to that key. If there is none, it returns the state's
+  value and records the read. `put`, `remove` and `request` record just what they're given.
+- A job's record has all of those reads, even if it refuses. If it commits, the record also has its
+  actions and its last write to each key.
 - After every call, each job's recorded reads are the values that the jobs before it left, and the
-  state is the result of all the recorded writes. Each entry has its place as its id. No job has
-  undone what didn't stand, or used a reference twice.
-- A restore is rejected exactly if some entry has an id that isn't its place, read a value that the
-  jobs before it didn't leave, or has a settlement that undoes what didn't stand, repeats a
-  reference or is another job's. It names the first such entry, and the first of those three faults
-  that it has. A restore that succeeds only fills in the missing ids.
-- Whichever of a history's entries you restore, in any order and however often, that succeeds
-  exactly if they're its first ones in order. Each id then means the same job as before.
-- `get` returns the job's own latest write to that key, or else the state's value, and then records
-  the read. `put`, `remove` and `request` record just what they're given, and none of the four
-  forgets a read. Every recorded read reaches the job's outcome, even if it refuses. If it commits,
-  so do its actions and its last write to each key.
+  state is the result of all the recorded writes. Each entry has its place as its id.
+- No call changes the record of what an earlier job issued. The compiler rejects a job that uses a
+  port, so a rerun can't perform an action.
+
+**Repairing**
+
 - A repair makes the amendments that you asked for, and leaves the other jobs' inputs alone.
 - A job is revised exactly if you amended it or a value that it read turns out different. All other
   records stay as they were. A revision has the old and new records, and its `cause` is your
   amendment, or else the first read that turned out different, with both of its values.
 - The corrections have each key whose present value changes, once, with the right values before and
   after, and no other key.
-- There is one notice for each job whose list of actions changes, and for no other. No call changes
-  the record of what an earlier job issued. Notices and revisions are in the history's order.
+- There is one notice for each job whose list of actions changes, and for no other. Notices and
+  revisions are in the history's order.
 - Undoing `no_longer_due` and performing `newly_due` takes a person from `due_before` to just
   `due_now`, counting equal actions one by one. They're never asked to undo what wasn't due, or to
   undo an action and perform it again in one notice.
 - `repair`, `preview`, `outstanding_after` and `first_panic` reject a batch exactly if an id is
   unknown or is given twice, and name such an id. A rejected repair changes nothing, and one that
   succeeds returns what a preview would have.
+
+**Settling**
+
 - The lists of what stands, what's waived and what's outstanding have each action or item just as
-  often as the rules above say, and the history's list has its jobs in order. What
-  `outstanding_after` lists is what's outstanding once that repair is made.
-- Carrying out a job's outstanding and still waived items would leave standing exactly what it calls
-  for. Nobody is asked to undo what doesn't stand, or both to undo and to perform one action.
-- `settle` rejects a batch exactly if one of the four reasons applies to a settlement, once those
-  before it are taken. It names the first such settlement and its first reason, and changes nothing.
-  A batch that is sent again at once is rejected, unless it's empty.
-- A batch that's accepted adds each settlement to its job's, in order, and changes nothing else. A
-  repair keeps every settlement, and so all that stands, and ends a job's waivers exactly if it
-  gives that job a notice. No call loses or alters a settlement.
+  often as "Outstanding actions" says, and the history's list has its jobs in order.
+  `outstanding_after` lists what is outstanding once that repair is made.
+- Carrying out a job's outstanding items *and its waived ones* would leave standing exactly what it
+  calls for. Nobody is asked to undo what doesn't stand, or both to undo and to perform one action.
+- `settle` rejects a batch exactly if a settlement has one of the four reasons against it, counting
+  those before it in the batch. It names the first such settlement and its first reason, and changes
+  nothing. A batch that is sent again at once is rejected, unless it's empty.
+- A batch that's accepted adds each settlement to its job's, in order, and changes nothing else.
+- No call loses or alters a settlement. No job has undone what didn't stand, or used a reference
+  twice.
+- A repair leaves what stands alone, and ends a job's waivers exactly if it gives that job a notice.
+
+**Taking back**
+
 - Making a repair and taking it back at once is never rejected, and leaves the same start, entries
   and state as before, settlements and waivers included.
-- `take_back` rejects a report exactly if one of its jobs is unknown or has other inputs or results,
-  as `==` sees them and with the limit on NaNs above. It names the lowest such id and which of the
-  two it is, and changes nothing.
-- Otherwise each of the report's jobs is revised as taken back, and has its earlier inputs. It has
-  its earlier results exactly if what they read still holds. Any other job is revised exactly if a
-  value that it read turns out different. The corrections and notices are right, as for a repair,
-  and nothing changes in what was issued or settled.
-- A job that's taken back, and whose notice gives it its earlier actions again, is left with just
-  the waivers that no notice had ended before the repair, provided that its settlements start with
-  those in the report. For any other job, taking back ends its waivers exactly if it gets a notice.
-- What a history gives a format to write is enough to rebuild it, with the same start, entries and
-  state. For one sample job type, that, an Entry and a Report are proved to read back from JSON and
-  from bytes.
+- `take_back` rejects a report exactly if one of its jobs is unknown, or no longer has the inputs
+  and results that the repair left it with. It names the lowest such id and which of the two it is,
+  and changes nothing. Inputs are compared with `==`, and any two that hold a NaN count as the same.
+- Otherwise each of the report's jobs is revised as taken back, and gets the earlier inputs that the
+  report has. It gets the earlier results too, exactly if the values that they read still hold.
+- Any other job is revised exactly if a value that it read turns out different. The corrections and
+  notices are right, as for a repair, and nothing changes in what was issued or settled.
+- A job that gets no notice keeps its waivers, and one that gets a notice loses them.
+- If that notice gives one of the report's jobs its earlier actions again, it gets back the waivers
+  that it had before the repair, except for items that have been carried out since. It gets none
+  back if it no longer has the settlements that the report shows.
 
-The compiler rejects a job that uses a port, so a rerun can't perform an action.
+**Saving and restoring**
+
+- A restore is rejected exactly if an entry has an id that isn't its place, read a value that the
+  jobs before it didn't leave, or has a bad settlement. That is one which undoes what didn't stand,
+  repeats a reference or is another job's. The rejection names the first such entry, and the first
+  of those three faults that it has. A restore that succeeds only fills in the missing ids.
+- If entries that were saved with their ids are lost, doubled or out of order, the restore is
+  rejected, unless they were only lost from the very end. Any other restore of a history's own
+  entries succeeds, and each restored id means the same job as before.
+- A history's `start` and `entries`, which are all that's saved, are enough to rebuild it with the
+  same state. For one sample job type, those two, an Entry and a Report read back from JSON and from
+  bytes as they were written.
 
 ### Where the proofs stop
 
-The prover can't look inside your job's code. So these are proved for every *table job*, which looks
-up each of its calls, and whether to refuse, by the answers that it has had so far. Its keys, values
-and actions are Ints. See proved.stet and proofs/table_job.stet.
+The prover can't look inside your job's code. So the next three rules are proved for every *table
+job*, which is a job written as data. Its table says which call to make next, and whether to refuse,
+given what `get` has returned so far. Its keys, values and actions are Ints. See proved.stet and
+proofs/table_job.stet.
 
 - After any runs, repairs, takings back of its own reports and restores of its own entries, a
   history's state equals a full replay of its jobs that aren't struck out.
@@ -286,10 +303,11 @@ before it left, does just what its record says. **That assumes two things:**
 
 - Your job acts like a table, so its outcome depends only on its inputs and on what `get` tells it.
   This rests on the compiler, which gives it no ports and no other way to see the state.
-- A restored history's records, and those in a report that you take back, came from the same job
-  code. Nothing checks this. If the code has changed, replace each job that isn't struck out with
-  itself. A preview of that batch shows what the change would do, and each record that a repair
-  makes is proved to come from today's code.
+- The records that you restore, and those in a report that you take back, are undamaged and came
+  from the same job code. **Nothing checks that a record is what its job really does,** so a wrong
+  write in one can reach the state unnoticed. If you doubt the records, or the code has changed,
+  replace each job that isn't struck out with itself. A preview of that batch shows what would
+  change, and each record that a repair makes is proved to come from today's code.
 
 ## What's only tested
 
