@@ -61,3 +61,60 @@ Each is allowed by the ticket, README.md or NOTES.md, but could hurt. "The shop"
    again on purpose. The first report is accepted again, and brings the sale back.
 7. **Two losses in saved data go unnoticed,** as README.md says. With a `ledger` cut out, a refund
    that was made is outstanding again. With the last entry lost, a new job gets its id.
+
+## 2027-01-08, a second review, of commit b82ae53
+
+One new bug, which gives wrong balances after an upgrade. The code is as the review above found it,
+so that review's two bugs and seven questions are still open.
+
+### What I tried
+All of it was done in programs that have added the package.
+
+- Two real releases, with `stet accept` and an `upgrade` between them, saving a history whole and
+  in parts.
+- 19 odd types, each as the key, the value, the action and a job's input, saved in both formats
+  with settlements and reports. They included JSON's own null, NUL characters and i128s. Each came
+  back exactly, or was refused by the compiler for wrapping an optional.
+- 600,000 random corruptions of a saved history or report. Some 32,000 loaded, and none of those
+  panicked. Each one that was taken back could be saved again, and taken back in turn exactly.
+- Timings of every kind of call on other shapes of history: one job with 300,000 actions, equal or
+  distinct, queues, a million removals, a chain of 300,000 jobs, and a `Frozen` as a key or in an
+  action. No call took over a second.
+- `first_panic` on a job that recurses up to 1.4 million levels deep, which it never blamed
+  wrongly, and jobs that try to reach tasks, the log or the arguments, which the compiler refused.
+
+### Bugs
+**1. After an upgrade, a history that was saved in parts has its starting state in the old units.**
+
+- Input: `Key = Text` and `Value = Money`, where `Money { amount: Int }` is in dollars. Start with
+  `{"ann": Money { amount: 500 }}`, and run a deposit of $3 to "bo". Save `history.start` and
+  `history.entries`, which are what `History.restore` takes, each with `json.encode`. The next
+  release has Money at `version = 2`, in cents, with an `upgrade` that multiplies by 100. It reads
+  both parts back and restores them.
+- Right: ann 50000 and bo 300, as when the history is saved whole. README.md says that types can
+  change "since they're saved with their versions", and that "whatever was saved with no version is
+  read as version 1". It describes saving entry by entry, and gives no other way to save `start`.
+- Seen: **ann 500** and bo 300, so Ann's $500 has become $5. The restore succeeds. If a job had read
+  Ann's balance, the undamaged history is instead rejected as `Inconsistent`.
+- With `start` read by `json.decode`, `stet check`, `accept` and `release` all pass without a word.
+  With `json.decode_saved` or bytes the result is the same, but check first warns that Money may be
+  saved without its version, and offers `Money:same`. If Money has a line for Bytes, check gives
+  that warning even when nothing is wrong.
+
+### For the owner to decide
+README.md or NOTES.md allows each of these, but they could hurt.
+
+1. **Taking back a strike can bring back a result of code that has since been mended.** In the shop,
+   strike job 2. Mend the sale so that it adds a fee of 1, and replace each job that isn't struck
+   out with itself, as README.md says. Now take back the strike. A is 101 and C is 141, but B is
+   120, and job 2 has nothing outstanding. The mending skips struck jobs, and so their old reports.
+2. **A saved record that has lost a read escapes later repairs.** Empty job 3's `reads`, restore the
+   shop and replace the rate with 2. A is 10 and B is 12, but C stays 140, with no warning.
+3. **Finding all the jobs that would panic takes one pass of the history for each.** With 200,000
+   good jobs, and then 2,000 that divide by a rate that's replaced with 0, asking `first_panic` and
+   striking each in turn took 70 s. The repair itself took 5 ms. Should one call name them all?
+4. **A history whose jobs read a large `Frozen` soon can't be saved.** One list of 50,000 prices and
+   just 2,000 sales came to 578 MB of JSON, so a million sales would need about 290 GB. README.md
+   recommends a Frozen, and also says to save the history before performing any action.
+5. **Settling a large job's items as they come in is slow.** For one job's 20,000 items, one batch
+   took 4 ms, and a call for each took 19 s.
