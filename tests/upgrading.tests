@@ -4,7 +4,7 @@
 
 import bytes { Anywhere, Bytes }
 import json { Json }
-import repair { Entry, History, Job, Settlement, Transaction }
+import repair { Change, Entry, History, Job, Settlement, Transaction }
 
 data OldAccount is Json, Bytes { id: u8 }
 data OldMoney is Json, Bytes { amount: i32 }
@@ -158,4 +158,62 @@ test "all that a call hands out can be saved, whole or in parts" (trading: Tradi
   expect_both_load(old_report.corrections, report.corrections)
   expect_both_load(old_report.notices, report.notices)
   expect_both_load(old_report.revisions, report.revisions)
+}
+
+// Saves the starting state and each entry by itself, as README.md shows, and restores them.
+fn Format.reload_in_parts<New: Json + Bytes<Anywhere> + Job of Json + Bytes<Anywhere>, Old: Json + Bytes<Anywhere> + Job of Json + Bytes<Anywhere>>(
+  self,
+  saved: History<Old>,
+) -> History<New> {
+  start: Map<New.Key, New.Value> = @reload(saved.start)
+  entries: List<Entry<New>> = saved.entries.map(entry => @reload(entry))
+  History.restore(start, entries)
+}
+
+// A bank's keys and jobs stay as they were, so nothing fails if its balances aren't upgraded.
+data OldDeposit is Json, Bytes { name: Text }
+data Deposit is Json, Bytes { name: Text }
+
+OldDeposit is Job {
+  Key = Text
+  Value = OldMoney
+  Action = OldMoney
+
+  fn run(self, edit tx: Transaction<OldDeposit>) {
+    tx.put(@name, OldMoney { amount: (tx.get(@name)?.amount else 0) + 3 })
+  }
+}
+
+Deposit is Job {
+  Key = Text
+  Value = Money
+  Action = Money
+
+  fn run(self, edit tx: Transaction<Deposit>) {
+    tx.put(@name, Money { amount: (tx.get(@name)?.amount else 0) + 300 })
+  }
+}
+
+fn bank_in_dollars(depositor: Str) -> History<OldDeposit> {
+  var history = History<OldDeposit>.new(Map.of_pairs([("Ann", OldMoney { amount: 500 })]))
+  _ = history.run(OldDeposit { name: depositor })
+  history
+}
+
+fn balances(history: History<Deposit>) -> List<Text> {
+  history.state.map((name, money) => "{name} {money.amount}")
+}
+
+test "a starting state that's saved by itself is upgraded, and only once" {
+  format = each(Format.all)
+  history: History<Deposit> = format.reload_in_parts(bank_in_dollars("Bo"))
+  expect balances(history) == ["Ann 50000", "Bo 300"]
+  expect balances(format.reload_in_parts(history)) == ["Ann 50000", "Bo 300"]
+}
+
+test "a job that read the starting state still fits it after an upgrade" {
+  var history: History<Deposit> = each(Format.all).reload_in_parts(bank_in_dollars("Ann"))
+  expect balances(history) == ["Ann 50300"]
+  expect history.repair([:strike(0)]).corrections
+    == [Change { key: "Ann", before: Money { amount: 50300 }, after: Money { amount: 50000 } }]
 }
