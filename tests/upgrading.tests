@@ -107,6 +107,9 @@ fn expect_loads_as<J: Json + Bytes<Anywhere> + Job of Json + Bytes<Anywhere>>(
   for format in Format.all {
     loaded: History<Sale> = format.reload(saved)
     expect loaded.start == wanted.start and loaded.entries == wanted.entries
+
+    restored: History<Sale> = format.reload_in_parts(saved)
+    expect json.encode(restored) == json.encode(loaded) and restored.state == loaded.state
     for id, entry in saved.entries {
       loaded_entry: Entry<Sale> = format.reload(entry)
       expect loaded_entry == wanted.entries[id]
