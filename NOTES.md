@@ -27,6 +27,8 @@
 12. Making a repair and taking it back leaves the history exactly as it was.
 13. Taking back issues no action, and if it's rejected it changes nothing. Rules 1 to 5 hold of it
     as of a repair, with the report's jobs as the amended ones.
+14. A history that's saved in parts, as README.md shows, restores just as if it had been saved
+    whole, across any upgrade.
 
 ## Other rules
 - Ids count from 0 and never change. A struck job keeps its place, and replacing it brings it back.

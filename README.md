@@ -93,6 +93,7 @@ demo/main.stet is a longer example. Build and run it with
 | `history.outstanding_after(amendments)` | Returns that list as it would be after the repair, and changes nothing. It runs jobs, panics and rejects batches as `preview` does. |
 | `history.settle(batch)` | Records each `Settlement`, in order, and all of them or none. It fails with a `BadSettlement`, which has the first bad one's `place` in the batch (from 0), its job's `id` and the `reason`. |
 | `history.entries[id].outstanding()` | One job's items: those to undo, oldest first, and then those to perform, in the job's order. An entry also has `standing()`, `waived()` for the items that are still waived, and `settlements()` for all that were ever recorded. |
+| `history.start_to_save()` | Returns the starting state as a `Start`, which is saved with its versions. See "Saving in parts". |
 | `History.restore(start, entries)` | Rebuilds a history without running any job. It fails at the first bad entry: with `OutOfPlace` if that isn't at its id's place, or else with `Inconsistent` if its reads contradict the writes before it, or else with `BadLedger` if one of its settlements undoes what didn't stand, repeats a reference or has another job's id. Loading a whole history checks the same. |
 | `tx.get`, `tx.put`, `tx.remove`, `tx.request` | All that a job can do. It can also fail with a `Refusal`, which rolls it back. |
 
@@ -107,13 +108,13 @@ demo/main.stet is a longer example. Build and run it with
   a float, and a List for a Map. Jobs read by key, and can't list the keys.
 - **Save the history before you perform a receipt's actions, and after each repair, taking back or
   batch of settlements.** A report is handed out once, so keep it if you may take it back. A
-  History, an Entry, a Receipt, and a Report or any of its three parts can be written with
+  History, a Start, an Entry, a Receipt, and a Report or any of its three parts can be written with
   `json.encode` or `bytes.encode`, if your four types can, unless the value type wraps an optional,
   as `Int??` and `Box<Int?>` do. A repair or a taking back changes only the entries in its
   `revisions`, and a batch only those that it names, so save all of those or none.
 - **An entry is saved with its id,** so a restore rejects entries that are lost, doubled or out of
-  order. If you save an entry's fields yourself, save its `id` and its `ledger` too. There are two
-  limits:
+  order. If you save an entry's fields yourself, save its `id` and its `ledger` too, in a record
+  that says `is_saved = true`. There are two limits:
   - Entries that are lost from the very end can't be noticed, and new jobs get their ids.
   - An entry that was saved with no id, by an earlier version of this package, can't be checked. It
     takes its place as its id when it's restored, and is saved with it from then on.
@@ -123,8 +124,9 @@ demo/main.stet is a longer example. Build and run it with
   write like a removal. So too for a ledger's `overtaken`, without which ended waivers count again.
 - **Your types can change between releases,** by `stet doc HOW.migrate`, since they're saved with
   their versions. `stet accept` then asks you to vouch for `History:same`. If you save a history
-  inside a record of your own, that record's line has to say `is_saved = true`. Whatever was saved
-  with no version is read as version 1.
+  or a part of one inside a record of your own, that record's line has to say `is_saved = true`. In
+  such a record, and in the types listed above, whatever has no version is read as version 1.
+  Anything else that's saved by itself, such as `history.start` or `entry.job`, is never upgraded.
 - **If you ran `stet accept` before this package saved ids,** `stet check` now says that
   `Outcome.reads` may be missing from saved data. It was always written, and your data still loads.
   Update the package in a commit of its own, and accept it with the `:lost` words that check prints.
@@ -143,6 +145,77 @@ Taking a repair back takes one to two times as long as making it, and needs room
 **Keep values small,** since each job's record has a copy of all that it read and wrote. If 10,000
 jobs each add a key to one list, repairing them takes over 3 GB. A large value that's mostly read
 can be a `Frozen`, which the records share until the history is saved and loaded.
+
+## Saving in parts
+
+Save `history.start_to_save()` once, and each entry whenever it changes. Read the first back as a
+`Start`, and give its `state` to `History.restore`. You get just what saving the history whole would
+give, in either format and across any upgrade. Here one program plays two releases:
+
+```stet
+import json { Json }
+import acme/repair { Entry, History, Job, Start, Transaction }
+
+// The first release counts in dollars.
+data Dollars is Json { amount: i32 }
+data OldDeposit is Json { name: Text, sum: Dollars }
+
+OldDeposit is Job {
+  Key = Text
+  Value = Dollars
+  Action = Text
+
+  fn run(self, edit tx: Transaction<OldDeposit>) {
+    tx.put(@name, Dollars { amount: (tx.get(@name)?.amount else 0) + @sum.amount })
+  }
+}
+
+// The next counts in cents.
+data Cents { amount: Int }
+data Deposit is Json { name: Text, sum: Cents }
+
+Cents is Json {
+  version = 2
+
+  fn upgrade(take old: Dollars) -> Cents { Cents { amount: Int(old.amount) * 100 } }
+}
+
+Deposit is Job {
+  Key = Text
+  Value = Cents
+  Action = Text
+
+  fn run(self, edit tx: Transaction<Deposit>) {
+    tx.put(@name, Cents { amount: (tx.get(@name)?.amount else 0) + @sum.amount })
+  }
+}
+
+fn main() {
+  var history = History<OldDeposit>.new(Map.of_pairs([("Ann", Dollars { amount: 500 })]))
+  _ = history.run(OldDeposit { name: "Bo", sum: Dollars { amount: 3 } })
+  saved_start = json.encode(history.start_to_save())
+  saved_entries = history.entries.map(entry => json.encode(entry))
+
+  start = json.decode_saved<Start<Deposit>>(saved_start)
+  entries = saved_entries.map(saved => json.decode_saved<Entry<Deposit>>(saved))
+  restored = History.restore(start.state, entries)
+  for name, balance in restored.state { Console.print("{name} has {balance.amount} cents") }
+}
+```
+
+```text
+Ann has 50000 cents
+Bo has 300 cents
+```
+
+> **A starting state that was saved as a bare Map, from `history.start`, has no versions.** It still
+> restores while your key and value types are unchanged. But no `upgrade` is ever run on it, so
+> after one, Ann's $500 would be 500 cents. The restore only notices if a job read her balance.
+>
+> **So convert it before you upgrade.** In a release that still has the types that saved it, read it
+> as a Map, restore the history, and save `history.start_to_save()` in its place. Do the same for
+> any backup that you may need. If you've already upgraded, read it as a Map of your old types, and
+> convert each key and value yourself before you restore.
 
 ## Outstanding actions
 
@@ -281,8 +354,8 @@ unless that is `first_panic`.
   rejected, unless they were only lost from the very end. Any other restore of a history's own
   entries succeeds, and each restored id means the same job as before.
 - A history's `start` and `entries`, which are all that's saved, are enough to rebuild it with the
-  same state. For one sample job type, those two, an Entry and a Report read back from JSON and from
-  bytes as they were written.
+  same state. For one sample job type, those two, a Start, an Entry and a Report read back from JSON
+  and from bytes as they were written.
 
 ### Where the proofs stop
 
@@ -329,7 +402,7 @@ before it left, does just what its record says. **That assumes two things:**
   (test/misuse.sh).
 - The order of the corrections, and of `no_longer_due` and `newly_due`.
 - Saving and loading a whole history in one call, the formats for any other type, and loading what
-  an earlier release saved (tests/upgrading.tests).
+  an earlier release saved, whole or in parts (tests/upgrading.tests).
 - That the examples work in a program that has added the package (test/importing.sh).
 - How a status or a failure prints.
 

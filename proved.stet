@@ -4,8 +4,8 @@
 import bytes { Bytes }
 import json { Json }
 import ./repair {
-  Amendment, History, Job, Notice, Outstanding, Report, Saved, Settlement, Transaction, Entry,
-  are_genuine, depends_only_on_reads, gives, history_is_full_replay, is_genuine,
+  Amendment, History, Job, Notice, Outstanding, Report, Saved, Settlement, Start, Transaction,
+  Entry, are_genuine, depends_only_on_reads, gives, history_is_full_replay, is_genuine,
   is_outstanding_list, is_state_after, replays_as_recorded,
 }
 import ./proofs/table_job { TableJob, table_job_depends_only_on_reads }
@@ -269,6 +269,11 @@ pub Payment is Job {
 pub proof fn saved_reads_back(saved: Saved<Payment>) {
   claim json.try_decode<Saved<Payment>>(json.encode(saved)) == saved
   claim bytes.try_decode<Saved<Payment>>(bytes.encode(saved)) == saved
+}
+
+pub proof fn start_reads_back(start: Start<Payment>) {
+  claim json.try_decode<Start<Payment>>(json.encode(start)) == start
+  claim bytes.try_decode<Start<Payment>>(bytes.encode(start)) == start
 }
 
 pub proof fn entry_reads_back(entry: Entry<Payment>) {

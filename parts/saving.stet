@@ -28,8 +28,19 @@ BadLedger is Shown {
   }
 }
 
-// Rebuilds a history from its `start` and `entries`, without running any job. An entry that has no
-// id takes its place as its id.
+// A starting state, as it's saved apart from the entries. A bare Map is written with no versions,
+// so its keys and values would miss their `upgrade`.
+pub data Start<J: Job> { state: Map<J.Key, J.Value> }
+
+// What to save in place of `start`, if the history is saved in parts.
+pub fn History.start_to_save(self) -> Start<J> {
+  claim identical(result.state, @start)
+
+  Start { state: @start }
+}
+
+// Rebuilds a history from its starting state and its entries, without running any job. If they were
+// saved, `start` is the `state` of a Start. An entry that has no id takes its place as its id.
 pub fn History.restore(take start: Map<J.Key, J.Value>, take entries: List<Entry<J>>) -> History<J>
     fails OutOfPlace | Inconsistent | BadLedger {
   spec given = old entries
@@ -120,6 +131,8 @@ pub data Saved<J: Job> { start: Map<J.Key, J.Value>, entries: List<Entry<J>> }
 // no versions, and an old job would be loaded without its `upgrade`.
 Saved<J: Json + Job of Json> is Json { is_saved = true }
 Saved<J: Bytes<For> + Job of Bytes<For>> is Bytes { is_saved = true }
+Start<J: Json + Job of Json> is Json { is_saved = true }
+Start<J: Bytes<For> + Job of Bytes<For>> is Bytes { is_saved = true }
 Entry<J: Json + Job of Json> is Json { is_saved = true }
 Entry<J: Bytes<For> + Job of Bytes<For>> is Bytes { is_saved = true }
 Receipt<J: Json + Job of Json> is Json { is_saved = true }

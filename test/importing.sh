@@ -17,12 +17,18 @@ prints_as_expected() {
   diff expected printed
 }
 
+# Prints one of README.md's blocks, given its language and its number among those.
 readme_block() {
-  sed -n '/^```'"$1"'$/,/^```$/p' "$package/README.md" | grep -v '^```'
+  awk -v fence='```'"$1" -v number="$2" '
+    /^```/ { inside = ($0 == fence && ++seen == number); next }
+    inside
+  ' "$package/README.md"
 }
 
-readme_block text > expected
-readme_block stet | prints_as_expected
+for number in $(seq "$(grep -c '^```stet$' "$package/README.md")"); do
+  readme_block text "$number" > expected
+  readme_block stet "$number" | prints_as_expected
+done
 
 for demo in "$package"/demo/*.stet; do
   (cd "$package" && stet run "$demo") > expected

@@ -4,7 +4,7 @@
 
 import bytes { Anywhere, Bytes }
 import json { Json }
-import repair { Change, Entry, History, Job, Settlement, Transaction }
+import repair { Change, Entry, History, Job, Settlement, Start, Transaction }
 
 data OldAccount is Json, Bytes { id: u8 }
 data OldMoney is Json, Bytes { amount: i32 }
@@ -168,9 +168,9 @@ fn Format.reload_in_parts<New: Json + Bytes<Anywhere> + Job of Json + Bytes<Anyw
   self,
   saved: History<Old>,
 ) -> History<New> {
-  start: Map<New.Key, New.Value> = @reload(saved.start)
+  start: Start<New> = @reload(saved.start_to_save())
   entries: List<Entry<New>> = saved.entries.map(entry => @reload(entry))
-  History.restore(start, entries)
+  History.restore(start.state, entries)
 }
 
 // A bank's keys and jobs stay as they were, so nothing fails if its balances aren't upgraded.
@@ -219,4 +219,17 @@ test "a job that read the starting state still fits it after an upgrade" {
   expect balances(history) == ["Ann 50300"]
   expect history.repair([:strike(0)]).corrections
     == [Change { key: "Ann", before: Money { amount: 50300 }, after: Money { amount: 50000 } }]
+}
+
+test "a starting state that was saved as a bare Map restores while the types are unchanged" {
+  format = each(Format.all)
+  history = Trading { float: 5, sales: [(0, 3)] }.in_later_release()
+  start: Map<Account, Money> = format.reload(history.start)
+  expect History.restore(start, history.entries).state == history.state
+}
+
+test "a bare Map isn't taken for a Start" {
+  bare = each(bank_in_dollars("Bo").start, Map())
+  expect json.try_decode<Start<Deposit>>(json.encode(bare)) is none
+  expect bytes.try_decode<Start<Deposit>>(bytes.encode(bare)) is none
 }
