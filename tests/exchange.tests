@@ -95,3 +95,10 @@ pub const five_items: List<Text> = [
   "3: undo charge C 140",
   "3: perform charge C 21",
 ]
+
+// `repriced_sales`, with all six items waived.
+pub fn waived_sales() -> History<Trade> {
+  var history = repriced_sales()
+  history.settle(history.outstanding().map(listed => waived(listed.id, "{listed}", listed.item)))
+  history
+}

@@ -4,7 +4,7 @@ import bytes { Anywhere, Bytes }
 import codec
 import json { Json }
 import repair { History, Report }
-import ./exchange { Trade, repriced_sales, three_sales, waived }
+import ./exchange { Trade, lines, repriced_sales, three_sales, undone, waived, waived_sales }
 
 type Format = json | bytes
 
@@ -42,6 +42,22 @@ test "which waivers came back is saved" {
   history = with_overtaken_waiver()
   expect json.encode(history.entries[3]).ends_with(`"before_notice":0,"overtaken":[1]}}`)
   expect each(Format.all).reload(history).entries[3].waived() == [:perform("charge C 14")]
+}
+
+test "a refunded job's waivers stay ended, if it's saved before or after the taking back" {
+  var history = waived_sales()
+  strike = history.repair([:strike(0)])
+  history.settle([undone(3, "r1", "charge C 140")])
+
+  format = each(Format.all)
+  var saved_before = format.reload(history)
+  _ = saved_before.take_back(format.reload(strike))
+  _ = history.take_back(strike)
+  for loaded in [saved_before, format.reload(history)] {
+    expect lines(loaded.outstanding()) == ["3: perform charge C 14"]
+    expect loaded.entries.map(entry => entry.waived().size) == [0, 2, 2, 0]
+    expect loaded.entries[3].settlements().size == 3
+  }
 }
 
 test "a saved ledger can't end a waiver that is yet to be made" {

@@ -2,6 +2,7 @@ import json
 import repair { BadSettlement, History, Item }
 import ./exchange {
   Trade, lines, performed, repriced_sales, set_rate, six_items, three_sales, undone, waived,
+  waived_sales,
 }
 
 const waived_items: List<Item<Trade>> = [:undo("charge C 140"), :perform("charge C 14")]
@@ -67,6 +68,33 @@ test "a waiver doesn't come back if its item has been carried out since" {
   _ = history.take_back(repaired)
   expect history.entries[3].waived() == [:perform("charge C 14")]
   expect history.entries[3].outstanding() == [:undo("charge C 140")]
+}
+
+test "a job that was refunded since the repair gets back no waiver, and the others do" {
+  var history = waived_sales()
+  strike = history.repair([:strike(0)])
+  history.settle([undone(3, "r1", "charge C 140")])
+  _ = history.take_back(strike)
+  expect lines(history.outstanding()) == ["3: perform charge C 14"]
+  expect history.entries[3].waived().is_empty() and history.entries[3].settlements().size == 3
+  expect history.entries[..3] == waived_sales().entries[..3]
+}
+
+test "waiving an item since the repair doesn't keep the earlier waivers from coming back" {
+  var history = waived_sales()
+  strike = history.repair([:strike(0)])
+  history.settle([waived(3, "w", :undo("charge C 140"))])
+  _ = history.take_back(strike)
+  expect history.outstanding().is_empty()
+  expect history.entries.map(entry => entry.waived().size) == [0, 2, 2, 2]
+}
+
+test "a refund from before the repair doesn't keep a waiver from coming back" {
+  var history = repriced_sales()
+  history.settle([undone(3, "r1", "charge C 140"), waived(3, "w", :perform("charge C 14"))])
+  before = json.encode(history)
+  _ = history.take_back(history.repair([:strike(0)]))
+  expect history.entries[3].waived() == [:perform("charge C 14")] and json.encode(history) == before
 }
 
 test "a job that gets no notice keeps the waivers that were made since" {
