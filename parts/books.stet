@@ -38,6 +38,13 @@ pub spec fn Books.starts_with(self, earlier: Books<J>) -> Bool {
   @up_to(earlier.settlements.size).settlements == earlier.settlements
 }
 
+// Whether anything has been recorded as undone or performed since the `earlier` books.
+pub spec fn Books.are_acted_on_since(self, earlier: Books<J>) -> Bool {
+  any place, settlement in @settlements {
+    place >= earlier.settlements.size and settlement.resolution is :undone(_) | :performed(_)
+  }
+}
+
 pub spec fn Books.has_reference(self, reference: Text) -> Bool {
   any settlement in @settlements { settlement.reference == reference }
 }

@@ -54,6 +54,16 @@ pub fn History.take_back<J: Job + Equal>(edit self, repaired: Report<J>) -> Repo
     }
   }
 
+  // No waiver is revived for a job that people have acted on since the repair.
+  claim every id, entry in before {
+    if repaired.revisions.get(id) is some(mistake)
+        and entry.books().are_acted_on_since(mistake.before.books()) {
+      every item: Item<J> {
+        @entries[id].books().times_waived(item) <= entry.books().times_waived(item)
+      }
+    }
+  }
+
   claim every id, entry in before { keeps_settlements(entry, @entries[id]) }
   claim if succeeds { are_corrections(result.corrections, old @state, @state) }
   claim if succeeds { are_notices(result.notices, before, @entries) }

@@ -18,6 +18,7 @@ data Books {
   is_struck: Bool = false,
   waived: List<Item<Trade>> = [],
   settlements: List<Settlement<Trade>> = [],
+  times_acted_on: Int = 0,
 }
 
 // Removes the earliest that equals `item`, and returns whether there was one.
@@ -38,6 +39,7 @@ fn Books.outstanding(self) -> List<Item<Trade>> {
 }
 
 fn Books.carry_out(edit self, item: Item<Trade>) {
+  @times_acted_on += 1
   if not @outstanding().has(item) { _ = cancel(edit @waived, item) }
   match item {
     :undo(action) => if not cancel(edit @standing, action) { fail Objection.not_standing }
@@ -134,22 +136,19 @@ fn check_taking_back(
   PastRepair { report, id: past.id, before, after: model[past.id] }
 }
 
-// At a notice, the books are as if the repair had never been made, and nothing waived since.
+// At a notice, the job gets the waivers that it had earlier, or none if people have acted since.
 fn Books.taken_back_to(self, earlier: Books) -> Books {
   if earlier.due == @due {
     return Books { ..self, inputs: earlier.inputs, is_struck: earlier.is_struck }
   }
 
-  var books = earlier
-  for settlement in @settlements[earlier.settlements.size..] {
-    if settlement.resolution is :waived(_) {
-      books.settlements.push(settlement)
-    } else {
-      books.settle(settlement)
-    }
+  Books {
+    ..self,
+    inputs: earlier.inputs,
+    is_struck: earlier.is_struck,
+    due: earlier.due,
+    waived: if @times_acted_on == earlier.times_acted_on { earlier.waived } else { [] },
   }
-
-  books
 }
 
 fn expect_agreement(history: History<Trade>, model: [Books]) {
