@@ -29,6 +29,7 @@
     as of a repair, with the report's jobs as the amended ones.
 14. A history that's saved in parts, as README.md shows, restores just as if it had been saved
     whole, across any upgrade.
+15. Taking back never revives a waiver for a job that people have acted on since the repair.
 
 ## Other rules
 - Ids count from 0 and never change. A struck job keeps its place, and replacing it brings it back.

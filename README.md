@@ -273,8 +273,10 @@ If the history has moved on since the repair:
 - **No settlement is taken back, and no action is issued.** If people have carried out the repair,
   undoing their work becomes outstanding.
 - **A job that gets a notice loses the waivers that were made since.** Those that the repair ended
-  come back if the job calls for its earlier actions again, unless their items have been carried
-  out. A job that gets no notice keeps the waivers that it has.
+  come back if the job calls for its earlier actions again. A job that gets no notice keeps the
+  waivers that it has.
+- **No waiver comes back for a job that people have acted on.** That is any job for which something
+  has been recorded as undone or performed since the repair, even if those settlements cancel out.
 
 Inputs are compared with `==`, so this call needs a job type that has it. Two inputs that each hold
 a NaN can't be told apart, and count as the same if their results are.
@@ -341,8 +343,8 @@ unless that is `first_panic`.
   notices are right, as for a repair, and nothing changes in what was issued or settled.
 - A job that gets no notice keeps its waivers, and one that gets a notice loses them.
 - If that notice gives one of the report's jobs its earlier actions again, it gets back the waivers
-  that it had before the repair, except for items that have been carried out since. It gets none
-  back if it no longer has the settlements that the report shows.
+  that it had before the repair. It gets none back if anything has been recorded as undone or
+  performed for it since, or if it no longer has the settlements that the report shows.
 
 **Saving and restoring**
 

@@ -202,13 +202,15 @@ pub spec fn gets_back<J: Job>(
 }
 
 // Whether a job whose notice gives it back the actions that it `had` is left with just the waivers
-// that it had then. Any other job's ledger is treated as a repair would treat it.
+// that it had then, unless people have acted on it since. Any other job's ledger is treated as a
+// repair would treat it.
 pub spec fn gets_back_waivers<J: Job>(had: Entry<J>, before: Entry<J>, after: Entry<J>) -> Bool {
   opaque
   due = after.outcome.actions
   if due != before.outcome.actions
       and due == had.outcome.actions
-      and before.books().starts_with(had.books()) {
+      and before.books().starts_with(had.books())
+      and not before.books().are_acted_on_since(had.books()) {
     keeps_settlements(before, after) and has_waivers_of(had, after)
   } else {
     keeps_ledger(before, after)

@@ -133,14 +133,14 @@ fn Entry.taken_back(self, earlier: Entry<J>, state: Map<J.Key, J.Value>) -> Revi
   revision
 }
 
-// Leaves in force just the waivers that were in force in `earlier`.
+// Leaves in force just the waivers that were in force in `earlier`, unless people have acted since.
 fn Entry.bring_back_waivers(edit self, earlier: Entry<J>) {
   spec ended = old @books()
 
   proved require @books().before_notice == @books().settlements.size
   claim identical(self, Entry { ..old self, ledger: @ledger })
   claim @books().settlements == ended.settlements and (@ledger is none) == (old @ledger is none)
-  claim if ended.starts_with(earlier.books()) {
+  claim if ended.starts_with(earlier.books()) and not ended.are_acted_on_since(earlier.books()) {
     has_waivers_of(earlier, self)
   } else {
     identical(self, old self)
@@ -155,12 +155,11 @@ fn Entry.bring_back_waivers(edit self, earlier: Entry<J>) {
 
   var since = List<Int>()
   for place in count..ledger.settlements.size {
-    invariant every at: Int {
-      since.has(at)
-        == (count <= at < place and ledger.settlements.value[at].resolution is :waived(_))
-    }
+    invariant every at: Int { since.has(at) == (count <= at < place) }
 
-    if ledger.settlements.value[place].resolution is :waived(_) { since.push(place) }
+    // A job's waivers are decided together, on what stood then, so one refund outdates them all.
+    if ledger.settlements.value[place].resolution is not :waived(_) { return }
+    since.push(place)
   }
 
   ledger.before_notice = was.before_notice

@@ -61,13 +61,13 @@ test "a waiver that was made since ends, and comes back if that is taken back in
   expect history.entries == before.entries
 }
 
-test "a waiver doesn't come back if its item has been carried out since" {
-  var history = partly_waived_sales()
-  repaired = history.repair([:replace(0, :load_rate(3))])
+test "no waiver comes back even if what people did since cancels out" {
+  var history = waived_sales()
+  repaired = history.repair([each(:strike(0), :replace(0, :load_rate(3)))])
   history.settle([undone(3, "r1", "charge C 140"), performed(3, "r2", "charge C 140")])
   _ = history.take_back(repaired)
-  expect history.entries[3].waived() == [:perform("charge C 14")]
-  expect history.entries[3].outstanding() == [:undo("charge C 140")]
+  expect history.entries[3].waived().is_empty()
+  expect lines(history.outstanding()) == ["3: undo charge C 140", "3: perform charge C 14"]
 }
 
 test "a job that was refunded since the repair gets back no waiver, and the others do" {
