@@ -1,13 +1,14 @@
 // A million sales read one frozen list of 50,000 prices. A call that went through the list for each
 // sale would take over a minute, so the time limits can leave room for a slow and busy machine.
 
-import repair { History, Job, Refusal, Report, Transaction }
+import random
+import repair { Amendment, History, Job, Refusal, Report, Transaction }
 
 const sale_count = 1_000_000
 const item_count = 50_000
 
 type Prices = Frozen<List<(Text, Int)>>
-type Trade = load(Prices) | sell(item: Int)
+type Trade = load(Prices) | sell(item: Int) | quote(customer: Text, prices: Prices)
 
 Trade is Job {
   Key = Text
@@ -21,6 +22,7 @@ Trade is Job {
         prices = tx.get("prices") else fail Refusal { reason: "no prices" }
         tx.request(prices[item % prices.size].1)
       }
+      :quote(customer, prices) => tx.put(customer, prices)
     }
   }
 }
@@ -74,4 +76,60 @@ fn repair_a_million_sales() {
   confirm_sizes(repriced, revisions: 1 + sale_count, corrections: 1, notices: 20)
 }
 
-fn main() { repair_a_million_sales() }
+const day_count = 3
+const jobs_per_day = 30_000
+
+type Shop { list_size: Size, history: History<Trade> }
+
+// Each day's first job loads an equal list, and the rest sell. Then many keys get one list.
+fn Shop.new(list_size: Size) -> Shop {
+  var history = History<Trade>.new()
+  for _ in 0..day_count {
+    _ = history.run(:load(price_list(list_size, 0)))
+    for _ in 1..jobs_per_day { _ = history.run(:sell(0)) }
+  }
+
+  quoted = price_list(list_size, 0)
+  for n in 0..jobs_per_day { _ = history.run(:quote("customer {n}", quoted)) }
+  Shop { list_size, history }
+}
+
+type Call = restore | strike(Int) | reload(id: Int, last_price: Int)
+
+fn Shop.make(edit self, call: Call) {
+  match call {
+    :restore => @history = History.restore(copy @history.start, copy @history.entries)
+    :strike(id) => @amend(:strike(id))
+    :reload(id, last_price) => @amend(:replace(id, :load(price_list(@list_size, last_price))))
+  }
+}
+
+fn Shop.amend(edit self, amendment: Amendment<Trade>) {
+  _ = @history.first_panic([amendment])
+  _ = @history.outstanding_after([amendment])
+  _ = @history.repair([amendment])
+}
+
+fn random_call(edit rng: random.Rng) -> Call {
+  load = rng.below(day_count) * jobs_per_day
+  match rng.below(4) {
+    0 => :strike(load + rng.below(jobs_per_day))
+    1 => :strike(load)
+    else => :reload(load, last_price: rng.below(2))
+  }
+}
+
+// Whatever the call, the length of the list has to make little difference.
+fn compare_with_a_short_list() {
+  var rng = random.new(1), short = Shop.new(10), long = Shop.new(item_count)
+  for call in [Call.restore] + List.filled_by(60, _ => random_call(edit rng)) {
+    start = Clock.monotonic()
+    short.make(call)
+    in_time("{call}", (Clock.monotonic() - start) * 3 + 1s, () => long.make(call))
+  }
+}
+
+fn main() {
+  compare_with_a_short_list()
+  repair_a_million_sales()
+}
