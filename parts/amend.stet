@@ -117,16 +117,21 @@ pub fn History.first_panic(self, amendments: [Amendment<J>]) -> Int?
   claim if fails BadAmendment(problem) { is_problem_with(problem, amendments, @entries.size) }
 
   replacements = replacements_by_id(amendments, @entries.size)
-  var state = @start
+  var pass = Pass<J> { state: @start }
   for id, entry in @entries {
-    revised = tasks.isolated(() => revise(entry, replacements.get(id), state)) catch stop {
+    amended = replacements.get(id)
+    stale = pass.first_stale_read(entry)
+    revised = tasks.isolated(() => revise(entry, amended, stale, pass.state)) catch stop {
       // A cancel or a limit leaves it unknown whether any job would panic.
       if stop.reason is not :panic { fail stop }
       return id
     }
 
-    outcome = if revised is some(revision) { revision.after.outcome } else { entry.outcome }
-    apply_writes(edit state, outcome.writes)
+    if revised is some(revision) {
+      pass.amend(entry, revision.after.outcome)
+    } else {
+      pass.keep(entry)
+    }
   }
 
   none
@@ -201,7 +206,7 @@ fn History.plan(self, replacements: Map<Int, J?>, taken_back: Map<Int, Revision<
   claim result.report.revisions.keys().is_sorted()
   claim result.report.notices.map(notice => notice.id).is_sorted()
 
-  var revisions = Map<Int, Revision<J>>(), state = @start
+  var revisions = Map<Int, Revision<J>>(), pass = Pass<J> { state: @start }
   spec var done = List<Entry<J>>()
   for id, entry in @entries {
     invariant every other, _ in revisions { 0 <= other < id }
@@ -213,7 +218,7 @@ fn History.plan(self, replacements: Map<Int, J?>, taken_back: Map<Int, Revision<
       )
     }
 
-    invariant all_reads_hold(@start, done) and is_state_after(state, @start, done)
+    invariant all_reads_hold(@start, done) and is_state_after(pass.state, @start, done)
     invariant every i, revision in revisions { taken_back.has(i) or is_genuine(revision.after) }
     invariant every i, revision in revisions {
       taken_back.has(i) or keeps_ledger(revision.before, revision.after)
@@ -230,30 +235,36 @@ fn History.plan(self, replacements: Map<Int, J?>, taken_back: Map<Int, Revision<
     }
 
     revised = if taken_back.get(id) is some(mistake) {
-      entry.taken_back(mistake.before, state)
+      entry.taken_back(mistake.before, pass.state)
     } else {
-      revise(entry, replacements.get(id), state)
+      stale = pass.first_stale_read(entry)
+      revise(entry, replacements.get(id), stale, pass.state)
     }
 
     if revised is some(revision) {
-      apply_writes(edit state, revision.after.outcome.writes)
+      pass.amend(entry, revision.after.outcome)
       spec done += [revision.after]
       revisions[id] = revision
     } else {
-      apply_writes(edit state, entry.outcome.writes)
+      pass.keep(entry)
       spec done += [entry]
     }
   }
 
   prove identical(done, with_revisions(@entries, revisions))
 
-  corrections = differences<J>(@state, state)
+  corrections = differences<J>(@state, pass.state)
   notices = notices_for(revisions)
-  Plan { report: Report { corrections, notices, revisions }, state }
+  Plan { report: Report { corrections, notices, revisions }, state: pass.state }
 }
 
 // Returns none if the entry stands as it is. `amended` is none if the caller left the job alone.
-fn revise<J: Job>(entry: Entry<J>, amended: J??, state: Map<J.Key, J.Value>) -> Revision<J>? {
+fn revise<J: Job>(
+  entry: Entry<J>,
+  amended: J??,
+  take stale: Change<J>?,
+  state: Map<J.Key, J.Value>,
+) -> Revision<J>? {
   claim if result is some(revision) {
     is_genuine(revision.after) and keeps_ledger(entry, revision.after)
   }
@@ -261,10 +272,7 @@ fn revise<J: Job>(entry: Entry<J>, amended: J??, state: Map<J.Key, J.Value>) -> 
   match amended {
     some(none) => entry.revised(:struck, entry.job, Outcome.struck())
     some(some(job)) => entry.revised(:replaced, job, execute(job, state))
-    none => {
-      change = try first_stale_read(entry.outcome.reads, state)
-      entry.revised(:stale_read(change), entry.job, execute(entry.job, state))
-    }
+    none => entry.revised(:stale_read(try stale), entry.job, execute(entry.job, state))
   }
 }
 
@@ -274,11 +282,6 @@ fn Entry.revised(self, take cause: Cause<J>, take job: J, take outcome: Outcome<
   // This is when the job gets a notice.
   if after.outcome.actions != @outcome.actions { after.end_waivers() }
   Revision { cause, before: self, after }
-}
-
-fn first_stale_read<J: Job>(reads: [Cell<J>], state: Map<J.Key, J.Value>) -> Change<J>? {
-  stale = try reads.first_where(cell => cell.value != state.get(cell.key))
-  Change { key: stale.key, before: stale.value, after: state.get(stale.key) }
 }
 
 fn differences<J: Job>(before: Map<J.Key, J.Value>, after: Map<J.Key, J.Value>) -> List<Change<J>> {
@@ -292,7 +295,7 @@ fn differences<J: Job>(before: Map<J.Key, J.Value>, after: Map<J.Key, J.Value>) 
         == (before.has(other) and not _rest.has(other) and before.get(other) != after.get(other))
     }
 
-    if after.get(key) != value {
+    if not is_same<J.Value>(value, after.get(key)) {
       changes.push(Change { key, before: value, after: after.get(key) })
     }
   }

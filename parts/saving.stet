@@ -81,7 +81,7 @@ pub fn History.restore(take start: Map<J.Key, J.Value>, take entries: List<Entry
       and is_state_after(state, start, entries[..place])
 
     if entry.id is some(saved_id) and saved_id != place { fail OutOfPlace { place, saved_id } }
-    if first_stale_read(entry.outcome.reads, state) is not none { fail Inconsistent { id: place } }
+    if not entry.outcome.reads.all(cell => cell.holds_in(state)) { fail Inconsistent { id: place } }
     if entry.first_bad_settlement(place) is some(bad) { fail BadLedger { id: place, place: bad } }
     apply_writes(edit state, entry.outcome.writes)
   }

@@ -123,7 +123,7 @@ fn Entry.taken_back(self, earlier: Entry<J>, state: Map<J.Key, J.Value>) -> Revi
   claim gets_back_waivers(earlier, self, result.after)
 
   // Another repair may have changed a value that only the earlier record read.
-  still_fits = first_stale_read(earlier.outcome.reads, state) is none
+  still_fits = earlier.outcome.reads.all(cell => cell.holds_in(state))
   outcome = if still_fits { copy earlier.outcome } else { execute(earlier.job, state) }
 
   // A job that gets no notice keeps its waivers, and the earlier ones were about the earlier list.

@@ -1,0 +1,51 @@
+// Going through a history in order, and finding the reads that no longer hold. A million jobs may
+// have read one large value, so it mustn't be compared again for each of them.
+
+part of repair
+
+// A key is in doubt if a revised job was the last to write it, or no longer writes it.
+type Doubt = unchecked | changed
+
+type Pass<J: Job> {
+  // What the jobs so far leave, as they've been revised.
+  state: Map<J.Key, J.Value>,
+  // Any other key has the value that it had before the revisions, so the history's reads of it
+  // hold.
+  doubts: Map<J.Key, Doubt> = Map(),
+}
+
+// `entry` has to be the history's next.
+fn Pass.first_stale_read(edit self, entry: Entry<J>) -> Change<J>? {
+  for cell in entry.outcome.reads {
+    edit doubt = @doubts.get(cell.key) else continue
+    if doubt is :changed or not cell.holds_in(@state) {
+      doubt = :changed
+      return Change { key: cell.key, before: cell.value, after: @state.get(cell.key) }
+    }
+
+    @doubts.swap_remove(cell.key)
+  }
+
+  none
+}
+
+// Goes past an entry that stands as it is.
+fn Pass.keep(edit self, entry: Entry<J>) {
+  apply_writes(edit @state, entry.outcome.writes)
+  for cell in entry.outcome.writes { @doubts.swap_remove(cell.key) }
+}
+
+// Goes past an entry that is to have this outcome in place of its own.
+fn Pass.amend(edit self, entry: Entry<J>, outcome: Outcome<J>) {
+  apply_writes(edit @state, outcome.writes)
+  for cell in entry.outcome.writes { @doubts[cell.key] = :unchecked }
+  for cell in outcome.writes { @doubts[cell.key] = :unchecked }
+}
+
+fn Cell.holds_in(self, state: Map<J.Key, J.Value>) -> Bool {
+  is_same<J.Value>(@value, state.get(@key))
+}
+
+// Use this in place of `==` on bare values, which would go through a Frozen that they share. As an
+// optional or a part of a record, that is seen to be equal at once.
+fn is_same<T: Equal>(a: read T?, b: read T?) -> Bool { a == b }
