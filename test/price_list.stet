@@ -63,6 +63,10 @@ fn repair_a_million_sales() {
   confirm_sizes(strike, revisions: 1, corrections: 0, notices: 1)
   _ = history.take_back(strike)
 
+  unpriced = in_time("strike the list", 20s, () => history.repair([:strike(0)]))
+  priced = in_time("take that back", 20s, () => history.take_back(unpriced))
+  confirm_sizes(priced, revisions: 1 + sale_count, corrections: 1, notices: sale_count)
+
   equal = in_time("load an equal list", 2s, () => {
     history.repair([:replace(0, :load(price_list(item_count, item_count)))])
   })
@@ -74,6 +78,10 @@ fn repair_a_million_sales() {
   })
 
   confirm_sizes(repriced, revisions: 1 + sale_count, corrections: 1, notices: 20)
+
+  // The sales' earlier records have the first list, and job 0's has the equal one.
+  taken_back = in_time("take that back", 20s, () => history.take_back(repriced))
+  confirm_sizes(taken_back, revisions: 1 + sale_count, corrections: 1, notices: 20)
 }
 
 const day_count = 3
