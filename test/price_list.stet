@@ -87,7 +87,7 @@ fn repair_a_million_sales() {
 const day_count = 3
 const jobs_per_day = 30_000
 
-type Shop { list_size: Size, history: History<Trade> }
+type Shop { list_size: Size, history: History<Trade>, reports: List<Report<Trade>> = [] }
 
 // Each day's first job loads an equal list, and the rest sell. Then many keys get one list.
 fn Shop.new(list_size: Size) -> Shop {
@@ -102,35 +102,48 @@ fn Shop.new(list_size: Size) -> Shop {
   Shop { list_size, history }
 }
 
-type Call = restore | strike(Int) | reload(id: Int, last_price: Int)
+// `age` counts back from the latest report.
+type Call = restore | strike(Int) | reload(id: Int, last_price: Int) | requote | take_back(age: Int)
 
 fn Shop.make(edit self, call: Call) {
   match call {
     :restore => @history = History.restore(copy @history.start, copy @history.entries)
-    :strike(id) => @amend(:strike(id))
-    :reload(id, last_price) => @amend(:replace(id, :load(price_list(@list_size, last_price))))
+    :strike(id) => @amend([:strike(id)])
+    :reload(id, last_price) => @amend([:replace(id, :load(price_list(@list_size, last_price)))])
+    :requote => @amend(List.filled_by(jobs_per_day, n => {
+      id = day_count * jobs_per_day + n
+      Amendment<Trade>.replace(id, @history.entries[id].job)
+    }))
+    :take_back(age) => {
+      report = @reports.get(@reports.size - 1 - age) else return
+
+      // A rejection has to be quick too.
+      _ = @history.take_back(report) catch :job_changed(_) { return }
+    }
   }
 }
 
-fn Shop.amend(edit self, amendment: Amendment<Trade>) {
-  _ = @history.first_panic([amendment])
-  _ = @history.outstanding_after([amendment])
-  _ = @history.repair([amendment])
+fn Shop.amend(edit self, amendments: [Amendment<Trade>]) {
+  _ = @history.first_panic(amendments)
+  _ = @history.outstanding_after(amendments)
+  @reports.push(@history.repair(amendments))
 }
 
 fn random_call(edit rng: random.Rng) -> Call {
   load = rng.below(day_count) * jobs_per_day
-  match rng.below(4) {
+  match rng.below(10) {
     0 => :strike(load + rng.below(jobs_per_day))
     1 => :strike(load)
-    else => :reload(load, last_price: rng.below(2))
+    2 => :requote
+    3..=6 => :reload(load, last_price: rng.below(2))
+    else => :take_back(age: rng.below(8))
   }
 }
 
 // Whatever the call, the length of the list has to make little difference.
 fn compare_with_a_short_list() {
   var rng = random.new(1), short = Shop.new(10), long = Shop.new(item_count)
-  for call in [Call.restore] + List.filled_by(60, _ => random_call(edit rng)) {
+  for call in [Call.restore] + List.filled_by(100, _ => random_call(edit rng)) {
     start = Clock.monotonic()
     short.make(call)
     in_time("{call}", (Clock.monotonic() - start) * 3 + 1s, () => long.make(call))
