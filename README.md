@@ -142,9 +142,32 @@ all takes about half a second, as does finding a panic in the last, and up to th
 1 GB. Listing two million outstanding items takes about 0.15 s, and settling them 0.3 s.
 Taking a repair back takes one to two times as long as making it, and needs room for both reports.
 
+## Large values
+
 **Keep values small,** since each job's record has a copy of all that it read and wrote. If 10,000
 jobs each add a key to one list, repairing them takes over 3 GB. A large value that's mostly read
-can be a `Frozen`, which the records share until the history is saved and loaded.
+can be a `Frozen`, which the records share until the history is saved and loaded. Saving writes it
+out for every record that has it.
+
+In test/price_list.stet, a million sales read one frozen list of 50,000 prices. Striking one sale
+takes about 40 ms, as does replacing the list with an equal one. Changing a price reruns them all in
+about a second at most, and taking that back takes about as long.
+
+**Taking back is slow if many jobs' inputs hold a large Frozen with a float, a Map, a Set or a Deque
+anywhere in it,** or a type that has its own `equals`. So it is if the Frozen is itself a value in a
+Map. `take_back` has to check that each of the report's jobs is unchanged, and `==` goes through all
+of such a value every time, even if it's shared. With one `Frozen<Map<Text, F64>>` of 20,000 prices
+that costs about 0.12 ms a job. For 200,000 sales it's 24 s, where the repair took 0.1 s.
+
+Instead, use a `Frozen<List<(Text, Usd)>>`, where `Usd` is a Decimal, or hold each float's `bits()`.
+Sort it by name, and look prices up with `partition_point`. The same taking back then takes 0.2 s.
+You can also put that list in the state, and have the jobs read it. A float beside the Frozen, and
+not inside it, costs nothing.
+
+**Copy a Frozen, and don't build it again.** Two that were built separately are compared up to their
+first difference, which took 0.08 ms for those 50,000 prices. A repair pays that at most once for
+each write or action of a job that it revises, however many jobs read the value. Taking back also
+pays it wherever a job's record has another copy than the last job's that read that key.
 
 ## Saving in parts
 

@@ -235,7 +235,8 @@ fn History.plan(self, replacements: Map<Int, J?>, taken_back: Map<Int, Revision<
     }
 
     revised = if taken_back.get(id) is some(mistake) {
-      entry.taken_back(mistake.before, pass.state)
+      still_fits = pass.fits(mistake.before.outcome.reads)
+      entry.taken_back(mistake.before, still_fits, pass.state)
     } else {
       stale = pass.first_stale_read(entry)
       revise(entry, replacements.get(id), stale, pass.state)

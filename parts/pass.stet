@@ -12,6 +12,8 @@ type Pass<J: Job> {
   // Any other key has the value that it had before the revisions, so the history's reads of it
   // hold.
   doubts: Map<J.Key, Doubt> = Map(),
+  // The last read that `fits` judged since each key was written, and whether it held.
+  verdicts: Map<J.Key, (read Cell<J>, Bool)> = Map(),
 }
 
 // `entry` has to be the history's next.
@@ -29,17 +31,41 @@ fn Pass.first_stale_read(edit self, entry: Entry<J>) -> Change<J>? {
   none
 }
 
+// Whether these reads hold. They come from a report, so the doubts say nothing about them.
+fn Pass.fits(edit self, reads: [Cell<J>]) -> Bool {
+  from reads
+
+  for cell in reads {
+    holds = if @verdicts.get(cell.key) is some((last, held)) and last == cell {
+      held
+    } else {
+      cell.holds_in(@state)
+    }
+
+    // Even an equal cell takes the last one's place, as the next is likelier to share its value.
+    @verdicts[cell.key] = (cell, holds)
+    if not holds { return false }
+  }
+
+  true
+}
+
 // Goes past an entry that stands as it is.
 fn Pass.keep(edit self, entry: Entry<J>) {
-  apply_writes(edit @state, entry.outcome.writes)
+  @write(entry.outcome.writes)
   for cell in entry.outcome.writes { @doubts.swap_remove(cell.key) }
 }
 
 // Goes past an entry that is to have this outcome in place of its own.
 fn Pass.amend(edit self, entry: Entry<J>, outcome: Outcome<J>) {
-  apply_writes(edit @state, outcome.writes)
+  @write(outcome.writes)
   for cell in entry.outcome.writes { @doubts[cell.key] = :unchecked }
   for cell in outcome.writes { @doubts[cell.key] = :unchecked }
+}
+
+fn Pass.write(edit self, writes: [Cell<J>]) {
+  apply_writes(edit @state, writes)
+  for cell in writes { @verdicts.swap_remove(cell.key) }
 }
 
 fn Cell.holds_in(self, state: Map<J.Key, J.Value>) -> Bool {

@@ -93,7 +93,7 @@ fn check_report<J: Job + Equal>(entries: [Entry<J>], revisions: Map<Int, Revisio
   claim if fails problem { is_first_obstacle(problem, entries, revisions) }
 
   // Whoever saved the report may not have kept its revisions in order.
-  var first: Int? = none
+  var first: Int? = none, matches = Matches<J> {}
   for id, revision in revisions {
     invariant first is not some(found)
       or (revisions.get(found) is some(bad) and not is_still(entries, found, bad.after))
@@ -104,8 +104,12 @@ fn check_report<J: Job + Equal>(entries: [Entry<J>], revisions: Map<Int, Revisio
         or (first is some(found) and found <= other)
     }
 
-    if entries.get(id) is some(entry) and entry.is_as_left(revision.after) { continue }
-    first = min(id, first else id)
+    if first is some(found) and found < id { continue }
+    if entries.get(id) is some(entry) and entry.is_as_left(revision.after, edit matches) {
+      continue
+    }
+
+    first = id
   }
 
   if first is some(id) {
@@ -114,16 +118,45 @@ fn check_report<J: Job + Equal>(entries: [Entry<J>], revisions: Map<Int, Revisio
 }
 
 // Inputs that hold a NaN don't equal themselves, yet their repair has to be able to be taken back.
-fn Entry.is_as_left<J: Job + Equal>(self, left: Entry<J>) -> Bool {
-  @outcome == left.outcome and (@job == left.job or (@job != @job and left.job != left.job))
+fn Entry.is_as_left<J: Job + Equal>(self, left: Entry<J>, edit matches: Matches<J>) -> Bool {
+  from self, left
+
+  Outcome { status, reads, writes, actions } = left.outcome
+  @outcome.status == status
+    and matches.are_equal(@outcome.reads, reads)
+    and @outcome.writes == writes
+    and @outcome.actions == actions
+    and (@job == left.job or (@job != @job and left.job != left.job))
+}
+
+// The last two reads of each key that were found equal. The history and a report may each have
+// their own copy of a large value, and the next job's reads then share those same two.
+type Matches<J: Job> { last: Map<J.Key, (read Cell<J>, read Cell<J>)> = Map() }
+
+fn Matches.are_equal(edit self, reads: [Cell<J>], others: [Cell<J>]) -> Bool {
+  from reads, others
+
+  if reads.size != others.size { return false }
+  for at, cell in reads {
+    other = others[at]
+    is_known = @last.get(cell.key) is some((a, b)) and a == cell and b == other
+    if not is_known and cell != other { return false }
+    @last[cell.key] = (cell, other)
+  }
+
+  true
 }
 
 // What was issued or settled has happened, so that doesn't come from `earlier`.
-fn Entry.taken_back(self, earlier: Entry<J>, state: Map<J.Key, J.Value>) -> Revision<J> {
+fn Entry.taken_back(
+  self,
+  earlier: Entry<J>,
+  still_fits: Bool,
+  state: Map<J.Key, J.Value>,
+) -> Revision<J> {
   claim gets_back_waivers(earlier, self, result.after)
 
   // Another repair may have changed a value that only the earlier record read.
-  still_fits = earlier.outcome.reads.all(cell => cell.holds_in(state))
   outcome = if still_fits { copy earlier.outcome } else { execute(earlier.job, state) }
 
   // A job that gets no notice keeps its waivers, and the earlier ones were about the earlier list.

@@ -144,3 +144,27 @@ test "a job whose inputs hold a NaN can be taken back, unless they've been repla
   expect history.entries[0].job.celsius == 20.0
   expect history.take_back(repaired) fails BadReport.job_changed(0)
 }
+
+data Quote { prices: Frozen<Map<Text, F64>> }
+
+Quote is Job {
+  Key = Int
+  Value = Int
+  Action = Int
+
+  fn run(self, edit tx: Transaction<Quote>) { tx.request(@prices.size) }
+}
+
+fn quote(price: F64) -> Quote { Quote { prices: Frozen.of(Map.of_pairs([("tea", price)])) } }
+
+test "a job has changed if a price in its frozen table has, and not if the table is just a copy" {
+  var history = History<Quote>.new()
+  _ = history.run(quote(1.0))
+  repaired = history.repair([:replace(0, quote(2.0))])
+  _ = history.repair([:replace(0, quote(2.5))])
+  expect history.take_back(repaired) fails BadReport.job_changed(0)
+
+  _ = history.repair([:replace(0, quote(2.0))])
+  _ = history.take_back(repaired)
+  expect history.entries[0].job == quote(1.0)
+}
