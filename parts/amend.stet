@@ -119,8 +119,10 @@ pub fn History.first_panic(self, amendments: [Amendment<J>]) -> Int?
   replacements = replacements_by_id(amendments, @entries.size)
   var pass = Pass<J> { state: @start }
   for id, entry in @entries {
+    invariant are_right_doubts(pass.doubts, pass.state, @start, @entries[..id])
+
     amended = replacements.get(id)
-    stale = pass.first_stale_read(entry)
+    stale = pass.first_stale_read(entry, proof_only(@past(id)))
     revised = tasks.isolated(() => revise(entry, amended, stale, pass.state)) catch stop {
       // A cancel or a limit leaves it unknown whether any job would panic.
       if stop.reason is not :panic { fail stop }
@@ -128,9 +130,9 @@ pub fn History.first_panic(self, amendments: [Amendment<J>]) -> Int?
     }
 
     if revised is some(revision) {
-      pass.amend(entry, revision.after.outcome)
+      pass.amend(entry, revision.after.outcome, proof_only(@past(id)))
     } else {
-      pass.keep(entry)
+      pass.keep(entry, proof_only(@past(id)))
     }
   }
 
@@ -219,6 +221,7 @@ fn History.plan(self, replacements: Map<Int, J?>, taken_back: Map<Int, Revision<
     }
 
     invariant all_reads_hold(@start, done) and is_state_after(pass.state, @start, done)
+    invariant are_right_doubts(pass.doubts, pass.state, @start, @entries[..id])
     invariant every i, revision in revisions { taken_back.has(i) or is_genuine(revision.after) }
     invariant every i, revision in revisions {
       taken_back.has(i) or keeps_ledger(revision.before, revision.after)
@@ -238,16 +241,16 @@ fn History.plan(self, replacements: Map<Int, J?>, taken_back: Map<Int, Revision<
       still_fits = pass.fits(mistake.before.outcome.reads)
       entry.taken_back(mistake.before, still_fits, pass.state)
     } else {
-      stale = pass.first_stale_read(entry)
+      stale = pass.first_stale_read(entry, proof_only(@past(id)))
       revise(entry, replacements.get(id), stale, pass.state)
     }
 
     if revised is some(revision) {
-      pass.amend(entry, revision.after.outcome)
+      pass.amend(entry, revision.after.outcome, proof_only(@past(id)))
       spec done += [revision.after]
       revisions[id] = revision
     } else {
-      pass.keep(entry)
+      pass.keep(entry, proof_only(@past(id)))
       spec done += [entry]
     }
   }

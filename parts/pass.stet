@@ -15,10 +15,29 @@ type Pass<J: Job> {
   // The last read that `fits` judged since each key was written, and whether it held.
   verdicts: Map<J.Key, (read Cell<J>, Bool)> = Map(),
 }
+  claim every key, verdict in @verdicts { verdict.1 == (verdict.0.value == @state.get(key)) }
 
-// `entry` has to be the history's next.
-fn Pass.first_stale_read(edit self, entry: Entry<J>) -> Change<J>? {
-  for cell in entry.outcome.reads {
+// `entry` is the history's next, after its `past`.
+fn Pass.first_stale_read(edit self, entry: Entry<J>, past: ProofOnly<Past<J>>) -> Change<J>? {
+  spec reads = entry.outcome.reads
+
+  proved require are_right_doubts(@doubts, @state, past.start, past.entries)
+  proved require reads_hold(entry, past.start, past.entries)
+  claim identical(@state, old @state)
+  claim are_right_doubts(@doubts, @state, past.start, past.entries)
+  claim (result is none) == agrees(@state, reads)
+  claim if result is some(change) {
+    change.after == @state.get(change.key)
+      and change.before != change.after
+      and any at, cell in reads {
+        cell.key == change.key and cell.value == change.before and agrees(@state, reads[..at])
+      }
+  }
+
+  for at, cell in entry.outcome.reads {
+    invariant are_right_doubts(@doubts, @state, past.start, past.entries)
+    invariant agrees(@state, reads[..at])
+
     edit doubt = @doubts.get(cell.key) else continue
     if doubt is :changed or not cell.holds_in(@state) {
       doubt = :changed
@@ -34,6 +53,8 @@ fn Pass.first_stale_read(edit self, entry: Entry<J>) -> Change<J>? {
 // Whether these reads hold. They come from a report, so the doubts say nothing about them.
 fn Pass.fits(edit self, reads: [Cell<J>]) -> Bool {
   from reads
+  claim result == agrees(@state, reads)
+  claim identical(@state, old @state) and identical(@doubts, old @doubts)
 
   for cell in reads {
     holds = if @verdicts.get(cell.key) is some((last, held)) and last == cell {
@@ -51,21 +72,58 @@ fn Pass.fits(edit self, reads: [Cell<J>]) -> Bool {
 }
 
 // Goes past an entry that stands as it is.
-fn Pass.keep(edit self, entry: Entry<J>) {
+fn Pass.keep(edit self, entry: Entry<J>, past: ProofOnly<Past<J>>) {
+  proved require are_right_doubts(@doubts, @state, past.start, past.entries)
+  claim are_right_doubts(@doubts, @state, past.start, past.entries + [entry])
+  claim every key: J.Key {
+    @state.get(key) == value_after_writes((old @state).get(key), entry.outcome.writes, key)
+  }
+
   @write(entry.outcome.writes)
-  for cell in entry.outcome.writes { @doubts.swap_remove(cell.key) }
+  clear_doubts(edit @doubts, entry.outcome.writes)
+  proof writes_decide_their_keys(entry.outcome.writes)
 }
 
 // Goes past an entry that is to have this outcome in place of its own.
-fn Pass.amend(edit self, entry: Entry<J>, outcome: Outcome<J>) {
+fn Pass.amend(edit self, entry: Entry<J>, outcome: Outcome<J>, past: ProofOnly<Past<J>>) {
+  proved require are_right_doubts(@doubts, @state, past.start, past.entries)
+  claim are_right_doubts(@doubts, @state, past.start, past.entries + [entry])
+  claim every key: J.Key {
+    @state.get(key) == value_after_writes((old @state).get(key), outcome.writes, key)
+  }
+
   @write(outcome.writes)
-  for cell in entry.outcome.writes { @doubts[cell.key] = :unchecked }
-  for cell in outcome.writes { @doubts[cell.key] = :unchecked }
+  raise_doubts(edit @doubts, entry.outcome.writes)
+  raise_doubts(edit @doubts, outcome.writes)
+  proof writes_decide_their_keys(entry.outcome.writes)
+  proof writes_decide_their_keys(outcome.writes)
 }
 
 fn Pass.write(edit self, writes: [Cell<J>]) {
+  claim identical(@doubts, old @doubts)
+  claim every key: J.Key {
+    @state.get(key) == value_after_writes((old @state).get(key), writes, key)
+  }
+
   apply_writes(edit @state, writes)
   for cell in writes { @verdicts.swap_remove(cell.key) }
+}
+
+fn raise_doubts<J: Job>(edit doubts: Map<J.Key, Doubt>, writes: [Cell<J>]) {
+  claim every key: J.Key {
+    doubts.get(key)
+      == if writes_key(writes, key) { some(Doubt.unchecked) } else { (old doubts).get(key) }
+  }
+
+  for cell in writes { doubts[cell.key] = :unchecked }
+}
+
+fn clear_doubts<J: Job>(edit doubts: Map<J.Key, Doubt>, writes: [Cell<J>]) {
+  claim every key: J.Key {
+    doubts.get(key) == if writes_key(writes, key) { none } else { (old doubts).get(key) }
+  }
+
+  for cell in writes { doubts.swap_remove(cell.key) }
 }
 
 fn Cell.holds_in(self, state: Map<J.Key, J.Value>) -> Bool {

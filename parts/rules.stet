@@ -16,6 +16,22 @@ pub spec fn value_after_writes<J: Job>(
   }
 }
 
+spec fn writes_key<J: Job>(writes: [Cell<J>], key: J.Key) -> Bool {
+  any cell in writes { cell.key == key }
+}
+
+// A key's earlier value doesn't matter if it's written, and stays if it isn't.
+proof fn writes_decide_their_keys<J: Job>(writes: [Cell<J>]) {
+  claim every key: J.Key {
+    every before: J.Value? {
+      value_after_writes(before, writes, key)
+        == if writes_key(writes, key) { value_after_writes(none, writes, key) } else { before }
+    }
+  }
+
+  if not writes.is_empty() { writes_decide_their_keys(writes[..writes.size - 1]) }
+}
+
 // A key's value after all the writes that these entries record.
 pub spec fn value_after<J: Job>(
   start: Map<J.Key, J.Value>,
@@ -45,6 +61,31 @@ pub spec fn reads_hold<J: Job>(
 
 pub spec fn all_reads_hold<J: Job>(start: Map<J.Key, J.Value>, entries: [Entry<J>]) -> Bool {
   every id, entry in entries { reads_hold(entry, start, entries[..id]) }
+}
+
+// The part of a history that a pass has been through, as it was before any revisions.
+spec data Past<J: Job> { start: Map<J.Key, J.Value>, entries: List<Entry<J>> }
+
+spec fn History.past(self, count: Int) -> Past<J> {
+  Past { start: @start, entries: @entries[..count.clamp(0, @entries.size)] }
+}
+
+// Whether each key that isn't in doubt has the value that the `earlier` entries left, and each that
+// is said to have changed doesn't.
+spec fn are_right_doubts<J: Job>(
+  doubts: Map<J.Key, Doubt>,
+  state: Map<J.Key, J.Value>,
+  start: Map<J.Key, J.Value>,
+  earlier: [Entry<J>],
+) -> Bool {
+  opaque
+  every key: J.Key {
+    match doubts.get(key) {
+      none => state.get(key) == value_after(start, earlier, key)
+      some(:changed) => state.get(key) != value_after(start, earlier, key)
+      some(:unchecked) => true
+    }
+  }
 }
 
 // An entry with no id may be anywhere.

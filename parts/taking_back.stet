@@ -132,9 +132,11 @@ fn Entry.is_as_left<J: Job + Equal>(self, left: Entry<J>, edit matches: Matches<
 // The last two reads of each key that were found equal. The history and a report may each have
 // their own copy of a large value, and the next job's reads then share those same two.
 type Matches<J: Job> { last: Map<J.Key, (read Cell<J>, read Cell<J>)> = Map() }
+  claim every _, pair in @last { pair.0 == pair.1 }
 
 fn Matches.are_equal(edit self, reads: [Cell<J>], others: [Cell<J>]) -> Bool {
   from reads, others
+  claim result == (reads == others)
 
   if reads.size != others.size { return false }
   for at, cell in reads {
