@@ -1,6 +1,8 @@
 // What happens when a history's records came from job code that has since been mended.
 
-import repair { Amendment, History, Job, Transaction }
+import json { Json }
+import repair { Amendment, Change, History, Job, Refusal, Report, Transaction }
+import ./exchange { Trade, three_sales }
 
 // `has_bug` stands for the old code, which added 100 too much.
 data Deposit { amount: Int, has_bug: Bool = false }
@@ -27,6 +29,12 @@ fn mended_history() -> History<Deposit> {
   History.restore(history.start, entries)
 }
 
+// Replaces each of these jobs with itself, unless it's struck out.
+fn redo<J: Job>(edit history: History<J>, ids: [Int]) -> Report<J> {
+  standing = ids.filter(id => history.entries[id].outcome.status is not :struck)
+  history.repair(standing.map(id => Amendment<J>.replace(id, history.entries[id].job)))
+}
+
 test "a rerun uses the mended code, and other jobs keep their records" {
   var history = mended_history()
   _ = history.repair([:strike(1)])
@@ -36,13 +44,66 @@ test "a rerun uses the mended code, and other jobs keep their records" {
 test "replacing each job that stands with itself gives a full replay by the mended code" {
   var history = mended_history()
   _ = history.repair([:strike(1)])
-
-  var redo = List<Amendment<Deposit>>()
-  for id, entry in history.entries {
-    if entry.outcome.status is not :struck { redo.push(:replace(id, entry.job)) }
-  }
-
-  notices = history.repair(redo).notices
+  notices = redo(edit history, [0, 1, 2]).notices
   expect history.state.get("bank") == 1 + 4
   expect notices.map(notice => (notice.id, notice.issued, notice.due_now)) == [(0, [101], [1])]
+}
+
+// The shop's next release, whose sale adds a fee of 1.
+type MendedTrade = load_rate(Int) | sell(customer: Text, euros: Int)
+
+MendedTrade is Json
+
+MendedTrade is Job {
+  Key = Text
+  Value = Int
+  Action = Text
+
+  fn run(self, edit tx: Transaction<MendedTrade>) {
+    match self {
+      :load_rate(rate) => tx.put("rate", rate)
+      :sell(customer, euros) => {
+        rate = tx.get("rate") else fail Refusal { reason: "no rate" }
+        tx.put(customer, euros * rate + 1)
+        tx.request("charge {customer} {euros * rate + 1}")
+      }
+    }
+  }
+}
+
+// This and the next are README.md's steps for mended code.
+fn load_and_redo(saved: History<Trade>) -> History<MendedTrade> {
+  var history = json.decode_saved<History<MendedTrade>>(json.encode(saved))
+  _ = redo(edit history, List.filled_by(saved.entries.size, id => id))
+  history
+}
+
+// Returns the report of the last step.
+fn take_back_older(
+  edit history: History<MendedTrade>,
+  older: Report<Trade>,
+) -> Report<MendedTrade> {
+  history.take_back(loaded(older))
+}
+
+fn loaded(saved: Report<Trade>) -> Report<MendedTrade> {
+  json.decode_saved<Report<MendedTrade>>(json.encode(saved))
+}
+
+test "a report from before the code was mended brings back the old code's result" {
+  var earlier = three_sales()
+  strike = earlier.repair([:strike(2)])
+  var history = load_and_redo(earlier)
+  _ = history.take_back(loaded(strike))
+  expect history.state.values() == [20, 101, 120, 141]
+}
+
+test "the steps for mended code correct a job that an older report brings back" {
+  var earlier = three_sales()
+  strike = earlier.repair([:strike(2)])
+  var history = load_and_redo(earlier)
+  report = take_back_older(edit history, strike)
+  expect history.state.values() == [20, 101, 121, 141]
+  expect report.corrections == [Change { key: "B", before: 120, after: 121 }]
+  expect history.entries[2].outstanding() == [:undo("charge B 120"), :perform("charge B 121")]
 }
