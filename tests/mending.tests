@@ -107,3 +107,21 @@ test "the steps for mended code correct a job that an older report brings back" 
   expect report.corrections == [Change { key: "B", before: 120, after: 121 }]
   expect history.entries[2].outstanding() == [:undo("charge B 120"), :perform("charge B 121")]
 }
+
+type JobId = Int where 0 <= it <= 3
+
+test "those steps leave a full replay by the mended code, whatever was struck" (ids: List<JobId>) {
+  var earlier = three_sales()
+  strikes = ids.map(id => earlier.repair([:strike(id)]))
+  var history = load_and_redo(earlier)
+  for strike in strikes.reversed() {
+    _ = take_back_older(edit history, strike)
+
+    var replay = History<MendedTrade>.new()
+    for entry in history.entries {
+      if entry.outcome.status is not :struck { _ = replay.run(entry.job) }
+    }
+
+    expect history.state == replay.state
+  }
+}
