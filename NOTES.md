@@ -48,8 +48,6 @@
 - A later notice for a job is measured from its previous one, so nobody is asked twice for one
   refund. If a sale is struck out and then brought back, `newly_due` has its charge, as if someone
   had refunded it. Only the outstanding list goes by what people really did.
-- If the job code has changed, a rerun uses today's code, and other jobs keep their records. So the
-  state can match a replay by neither version, until each job is replaced with itself.
 - A panic never counts as a refusal. A repair can't go through until each job that would panic in it
   is amended too, or no longer reads what makes it panic.
 - A saved write that has lost its `value` loads as a removal, unless a later job read it.

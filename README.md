@@ -304,6 +304,17 @@ If the history has moved on since the repair:
 Inputs are compared with `==`, so this call needs a job type that has it. Two inputs that each hold
 a NaN can't be told apart, and count as the same if their results are.
 
+## After mending a job's code
+
+A rerun uses today's code, but every other job keeps the record that the old code made. To get the
+state of a full replay by the mended code:
+
+1. Replace each job that isn't struck out with itself, as `:replace(id, history.entries[id].job)`.
+   A preview of that batch shows what would change.
+2. **Whenever you take back an older report, replace with itself each job that it brings back.**
+   Those are the jobs in its `revisions` that aren't struck out afterward. A report can't tell which
+   code made it, so until then they have the old code's results, and nothing shows that.
+
 ## What's proved
 
 These hold for any type of job, and for the calls that return. The package's own indexes and sums
@@ -404,8 +415,9 @@ before it left, does just what its record says. **That assumes two things:**
 - The records that you restore, and those in a report that you take back, are undamaged and came
   from the same job code. **Nothing checks that a record is what its job really does,** so a wrong
   write in one can reach the state unnoticed. If you doubt the records, or the code has changed,
-  replace each job that isn't struck out with itself. A preview of that batch shows what would
-  change, and each record that a repair makes is proved to come from today's code.
+  replace with itself each job that isn't struck out, and later each that an older report brings
+  back, as in "After mending a job's code". Each record that a repair makes is proved to come from
+  today's code.
 
 ## What's only tested
 
@@ -419,6 +431,7 @@ before it left, does just what its record says. **That assumes two things:**
   and restores are compared with a model that keeps plain lists (tests/ledger_model.tests).
 - That a history from before settlements still loads (tests/saved_settlements.tests), and that a
   report from an earlier version can be taken back (tests/saved_reports.tests).
+- That the steps for mended code leave a full replay by that code (tests/mending.tests).
 - Which job `first_panic` names. That is compared with a full replay of generated histories
   (tests/panicking.tests), and tried on five kinds of panic in a release (test/panicking.sh).
 - That a saved record fails to load without its reads, writes or actions (tests/damage.tests), and

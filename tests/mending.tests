@@ -83,7 +83,8 @@ fn take_back_older(
   edit history: History<MendedTrade>,
   older: Report<Trade>,
 ) -> Report<MendedTrade> {
-  history.take_back(loaded(older))
+  taken_back = history.take_back(loaded(older))
+  redo(edit history, taken_back.revisions.keys())
 }
 
 fn loaded(saved: Report<Trade>) -> Report<MendedTrade> {
