@@ -80,6 +80,18 @@ test "saved settlements can't undo what didn't stand, repeat a reference or be a
   expect each(Form.all).save_and_load(entries) is none
 }
 
+test "a whole history with an impossible settlement fails to load, and says so" {
+  var history = repriced_sales()
+  history.settle([undone(1, "r1", "charge A 100"), performed(1, "r2", "charge A 10")])
+  (part, damage) = each((`"r2"`, `"r1"`), (`"undone":"charge A 100"`, `"undone":"charge A 99"`))
+  expect reason_against(json.encode(history).replace(part, damage)).contains("settlements")
+}
+
+fn reason_against(saved: Str) -> Text {
+  _ = json.decode_saved<History<Trade>>(saved) catch problem { return "{problem}" }
+  panic("a damaged history was loaded")
+}
+
 expect "{BadLedger { id: 7, place: 2 }}" == "settlement 2 of job 7 couldn't have been recorded"
 
 test "a saved waiver of an item that wasn't outstanding waives nothing, then or later" {
