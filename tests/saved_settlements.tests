@@ -1,10 +1,12 @@
 import bytes
 import codec
 import json
-import repair { BadLedger, BadSettlement, Entry, History, Ledger, Saved, Settlement }
+import repair {
+  BadLedger, BadSettlement, Entry, History, Inconsistent, Ledger, OutOfPlace, Saved, Settlement,
+}
 import ./exchange {
-  Trade, five_items, lines, partly_settled_sales, performed, repriced_sales, set_rate, undone,
-  waived,
+  Trade, five_items, lines, partly_settled_sales, performed, repriced_sales, set_rate, three_sales,
+  undone, waived,
 }
 
 type Form = json | bytes | json_entries | bytes_entries
@@ -85,6 +87,30 @@ test "a whole history with an impossible settlement fails to load, and says so" 
   history.settle([undone(1, "r1", "charge A 100"), performed(1, "r2", "charge A 10")])
   (part, damage) = each((`"r2"`, `"r1"`), (`"undone":"charge A 100"`, `"undone":"charge A 99"`))
   expect reason_against(json.encode(history).replace(part, damage)).contains("settlements")
+}
+
+test "a failed load's message covers whatever a restore finds wrong" {
+  var entries = copy partly_settled_sales().entries
+  id = each(1..=3)
+  match each(0..3) {
+    0 => entries[id].id = 7
+    1 => entries[id].outcome = three_sales().entries[id].outcome
+    else => entries[id].ledger = entries[id % 2 + 1].ledger
+  }
+
+  // If a restore gets another way to fail, this match won't compile until that is listed.
+  _ = History.restore(Map(), entries) catch fault {
+    subject = match fault {
+      OutOfPlace(_) => "place"
+      Inconsistent(_) => "reading"
+      BadLedger(_) => "settlements"
+    }
+
+    expect reason_against(json.encode(Saved { start: Map(), entries })).contains(subject)
+    return
+  }
+
+  panic("a damaged history was restored")
 }
 
 fn reason_against(saved: Str) -> Text {
