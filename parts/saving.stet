@@ -147,7 +147,7 @@ Revision<J: Json + Job of Json> is Json { is_saved = true }
 Revision<J: Bytes<For> + Job of Bytes<For>> is Bytes { is_saved = true }
 
 pub History<J> is StandIn {
-  rejection = "must have each job at its id's place, reading what the jobs before it left"
+  rejection = "must have each job at its id's place, reading what the jobs before it left, with no impossible settlements"
 
   fn stand_in(self) -> Saved<J> {
     claim identical(result.start, @start) and identical(result.entries, @entries)
