@@ -1,12 +1,7 @@
 # Notes
 
 ## Open questions about the spec
-- **What should taking back do with an earlier record that no longer fits?** Strike a sale, change
-  the rate, and take back the strike: the sale's earlier record used a rate that's gone. Putting it
-  back would break rule 1, so today the job gets back its inputs and is rerun. The call could be
-  rejected instead.
-- **Should a waiver that was made after a repair outlive its taking back?** Today it ends if the job
-  gets a notice, as at any notice, since the decision was about other figures.
+None.
 
 ## Rules that must always hold
 1. After a repair, the state is what a full replay of the amended history would give.
@@ -17,7 +12,8 @@
 6. A repair that is rejected changes nothing.
 7. An id that I was given means the same job after any save and restore that succeeds, within the
    two limits in README.md.
-8. Every undamaged history that was saved before still loads, and repairs as it did.
+8. Every undamaged history and report that was saved before still loads, and the history repairs as
+   it did.
 9. Carrying out a job's outstanding and still waived items would leave standing exactly what it
    calls for. I'm never asked both to undo and to perform the same action for it.
 10. Only a run, or a settlement of undone or performed, changes what stands. No settlement is ever
