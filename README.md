@@ -135,6 +135,9 @@ demo/main.stet is a longer example. Build and run it with
   for `History:same`. That's safe, since all that was saved still loads. The same goes if you ran it
   before there was `take_back`. A `match` on a `Cause` then needs an arm for `:taken_back` too.
   Don't go back once you've taken anything back, since the older package could revive ended waivers.
+- **If you ran it before this package had `Start`,** you're asked for `History:same` too, and it's
+  just as safe. Waivers that an earlier version's `take_back` revived stay as they were saved, so
+  look at `waived()` for any job that people acted on before you took its repair back.
 
 The history is held in memory, and a repair makes one pass over its records. In test/million.stet,
 which has a million small jobs, a repair that reruns 10,000 takes about 50 ms. One that reruns them
@@ -154,10 +157,11 @@ takes about 40 ms, as does replacing the list with an equal one. Changing a pric
 about a second at most, and taking that back takes about as long.
 
 **Taking back is slow if many jobs' inputs hold a large Frozen with a float, a Map, a Set or a Deque
-anywhere in it,** or a type that has its own `equals`. So it is if the Frozen is itself a value in a
-Map. `take_back` has to check that each of the report's jobs is unchanged, and `==` goes through all
-of such a value every time, even if it's shared. With one `Frozen<Map<Text, F64>>` of 20,000 prices
-that costs about 0.12 ms a job. For 200,000 sales it's 24 s, where the repair took 0.1 s.
+anywhere in it,** or a type that has its own `equals`. The same goes for a Frozen that the inputs
+keep in a Map. `take_back` has to check that each of the report's jobs is unchanged, and `==` goes
+through all of such a value every time, even if it's shared. With one `Frozen<Map<Text, F64>>` of
+20,000 prices that costs about 0.12 ms a job. For 200,000 sales it's 24 s, where the repair took
+0.1 s.
 
 Instead, use a `Frozen<List<(Text, Usd)>>`, where `Usd` is a Decimal, or hold each float's `bits()`.
 Sort it by name, and look prices up with `partition_point`. The same taking back then takes 0.2 s.
@@ -165,9 +169,10 @@ You can also put that list in the state, and have the jobs read it. A float besi
 not inside it, costs nothing.
 
 **Copy a Frozen, and don't build it again.** Two that were built separately are compared up to their
-first difference, which took 0.08 ms for those 50,000 prices. A repair pays that at most once for
-each write or action of a job that it revises, however many jobs read the value. Taking back also
-pays it wherever a job's record has another copy than the last job's that read that key.
+first difference, which took 0.08 ms for those 50,000 prices. A repair or a taking back pays that for
+each revised job that writes or requests such a value, however many jobs read it. Taking back also
+pays it each time that one reader's record has a different copy from the previous reader's, as all
+do in a report that was loaded. A restore pays it for each read that doesn't share the state's copy.
 
 ## Saving in parts
 
@@ -237,8 +242,10 @@ Bo has 300 cents
 >
 > **So convert it before you upgrade.** In a release that still has the types that saved it, read it
 > as a Map, restore the history, and save `history.start_to_save()` in its place. Do the same for
-> any backup that you may need. If you've already upgraded, read it as a Map of your old types, and
-> convert each key and value yourself before you restore.
+> any backup that you may need. When a later release stops reading the Map, `stet check` may ask
+> whether anything has to. Once every copy is converted, accept that with the `:lost` word that it
+> prints for the Map. If you've already upgraded, read it as a Map of your old types, and convert
+> each key and value yourself before you restore.
 
 ## Outstanding actions
 
@@ -444,7 +451,8 @@ before it left, does just what its record says. **That assumes two things:**
 - That the examples work in a program that has added the package (test/importing.sh).
 - How a status or a failure prints.
 
-Speed is only measured. Two rules are checked at run time, whenever you build or load an Outcome or
-a Ledger. Only a committed job has writes or actions, and a struck one has no reads. And a ledger's
-`before_notice` is at most the number of its settlements, and its `overtaken` places are below that
-number.
+Speed is only measured, though test/price_list.stet fails if a shared list makes a call much slower.
+
+Two rules are checked at run time, whenever you build or load an Outcome or a Ledger. Only a
+committed job has writes or actions, and a struck one has no reads. And a ledger's `before_notice`
+is at most the number of its settlements, and its `overtaken` places are below that number.
