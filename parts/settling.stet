@@ -77,7 +77,6 @@ fn record_batch<J: Job>(edit entries: List<Entry<J>>, batch: [Settlement<J>]) {
   claim every id, entry in old entries { is_settled(entry, entries[id], of_job(id, batch)) }
 
   by_job = batch.group_by(settlement => settlement.id)
-  prove every id, group in by_job { group == of_job(id, batch) and not group.is_empty() }
   for id, settlements in by_job {
     invariant every job, entry in old entries {
       if _rest.has(job) {

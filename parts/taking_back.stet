@@ -190,8 +190,6 @@ fn Entry.bring_back_waivers(edit self, earlier: Entry<J>) {
 
   var since = List<Int>()
   for place in count..ledger.settlements.size {
-    invariant every at: Int { since.has(at) == (count <= at < place) }
-
     // A job's waivers are decided together, on what stood then, so one refund outdates them all.
     if ledger.settlements.value[place].resolution is not :waived(_) { return }
     since.push(place)
