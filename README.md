@@ -169,10 +169,11 @@ You can also put that list in the state, and have the jobs read it. A float besi
 not inside it, costs nothing.
 
 **Copy a Frozen, and don't build it again.** Two that were built separately are compared up to their
-first difference, which took 0.08 ms for those 50,000 prices. A repair or a taking back pays that for
-each revised job that writes or requests such a value, however many jobs read it. Taking back also
-pays it each time that one reader's record has a different copy from the previous reader's, as all
-do in a report that was loaded. A restore pays it for each read that doesn't share the state's copy.
+first difference, which took 0.08 ms for those 50,000 prices. A repair or a taking back pays that
+for each revised job that writes or requests such a value, and not for each job that reads it.
+Taking back also pays it each time that one reader's record has a different copy from the previous
+reader's, as all do in a report that was loaded. A restore pays it for each read that doesn't share
+the state's copy.
 
 ## Saving in parts
 
