@@ -2,7 +2,7 @@
 
 import bytes { Anywhere, Bytes }
 import json { Json, Tree }
-import repair { Entry, History, Status }
+import repair { Entry, History, Inconsistent, Status }
 import ./exchange { Trade, partly_settled_sales, three_sales }
 import ./shop { ShopJob, history_of }
 
@@ -26,6 +26,19 @@ test "a sale doesn't load with its reads, writes or actions cut out, misspelled 
 
   expect_rejected<Entry<Trade>>(damaged)
   expect_rejected<History<Trade>>(json.encode(history).replace(entry, damaged))
+}
+
+// Saves the shop's entries, cuts this text out of one of them, and restores them.
+fn restored_without(id: Int, part: Str) -> History<Trade> {
+  var saved = three_sales().entries.map(entry => json.encode(entry))
+  saved[id] = saved[id].replace(part, "")
+  History.restore(Map(), saved.map(line => json.decode_saved<Entry<Trade>>(line)))
+}
+
+test "a write that has lost its value loads as a removal, unless a later job read it" {
+  history = restored_without(3, `,"value":140`)
+  expect history.state.keys() == ["rate", "A", "B"] and history.outstanding().is_empty()
+  expect restored_without(0, `,"value":20`) fails Inconsistent { id: 1 }
 }
 
 test "an empty list is fine" {

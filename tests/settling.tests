@@ -72,6 +72,19 @@ test "a resent batch doesn't count twice" {
   expect history.entries[1].settlements() == batch
 }
 
+test "references are compared exactly, and what's performed for a job needn't be due" {
+  var history = three_sales()
+  for reference in ["r1", "R1", "r1 "] { history.settle([performed(0, reference, "mail")]) }
+  expect history.settle([performed(0, "r1", "mail")]) fails BadSettlement {
+    place: 0,
+    id: 0,
+    reason: :reference_used,
+  }
+
+  expect history.repair([:replace(0, :load_rate(2))]).notices.map(notice => notice.id) == [1, 2, 3]
+  expect lines(history.outstanding()) == List<Text>.filled(3, "0: undo mail") + six_items
+}
+
 fn message(reason: Objection) -> Text { "{BadSettlement { place: 2, id: 7, reason }}" }
 
 test message {

@@ -1,6 +1,7 @@
 import json
 import repair { BadReport, Cause, Change, History, Job, Report, Transaction }
 import ./exchange { Trade, lines, performed, set_rate, six_items, three_sales, undone }
+import ./shop { state_of }
 
 fn corrections(report: Report<Trade>) -> List<(Text, Int?, Int?)> {
   report.corrections.map(change => (change.key, change.before, change.after))
@@ -63,6 +64,27 @@ test "a report is rejected if one of its jobs has changed" {
   expect history.entries == before.entries and history.state == before.state
 }
 
+test "a report is accepted once a later repair has left its jobs the same again" {
+  var history = three_sales()
+  first = history.repair([:replace(0, :load_rate(2))])
+  set_rate(edit history, 3)
+  expect history.take_back(first) fails BadReport.job_changed(0)
+
+  set_rate(edit history, 2)
+  _ = history.take_back(first)
+  expect history.state == state_of([("rate", 20), ("A", 100), ("B", 120), ("C", 140)])
+  expect history.outstanding().is_empty()
+}
+
+test "a strike's report is accepted once more if the job is struck out again" {
+  var history = three_sales()
+  first = history.repair([:strike(2)])
+  _ = history.take_back(first)
+  _ = history.repair([:strike(2)])
+  expect corrections(history.take_back(first)) == [("B", none, 120)]
+  expect history.outstanding().is_empty()
+}
+
 test "a job has changed if just its inputs have" {
   var history = three_sales()
   strike = history.repair([:strike(2)])
@@ -105,6 +127,19 @@ test "a sale that was made at the mistaken rate is rerun" {
   expect causes(report)[4] == (4, :stale_read(Change { key: "rate", before: 2, after: 20 }))
   expect history.state.get("D") == 160
   expect lines(history.outstanding()) == ["4: undo charge D 16", "4: perform charge D 160"]
+}
+
+test "a sale that refused for lack of the struck rate goes through, and issues nothing" {
+  var history = three_sales()
+  strike = history.repair([:strike(0)])
+  expect history.run(:sell("D", 8)).status == :refused("no rate")
+
+  report = history.take_back(strike)
+  expect report.revisions.keys() == [0, 1, 2, 3, 4]
+  expect report.notices.map(notice => notice.id) == [1, 2, 3, 4]
+  expect report.revisions[4].cause == :stale_read(Change { key: "rate", before: none, after: 20 })
+  expect history.state.get("D") == 160 and history.entries[4].issued.is_empty()
+  expect lines(history.outstanding()) == ["4: perform charge D 160"]
 }
 
 test "a sale that comes back after the rate has changed is rerun at the new rate" {

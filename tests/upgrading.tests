@@ -5,6 +5,8 @@
 import bytes { Anywhere, Bytes }
 import json { Json }
 import repair { Change, Entry, History, Job, Settlement, Start, Transaction }
+import ./exchange { Trade, lines }
+import ./shop { state_of }
 
 data OldAccount is Json, Bytes { id: u8 }
 data OldMoney is Json, Bytes { amount: i32 }
@@ -232,4 +234,13 @@ test "a bare Map isn't taken for a Start" {
   bare = each(bank_in_dollars("Bo").start, Map())
   expect json.try_decode<Start<Deposit>>(json.encode(bare)) is none
   expect bytes.try_decode<Start<Deposit>>(bytes.encode(bare)) is none
+}
+
+test "a history with no jobs is saved in parts, and keeps its starting state through a repair" {
+  start = state_of([("rate", 20)])
+  var history: History<Trade> = each(Format.all).reload_in_parts(History<Trade>.new(start))
+  receipt = history.run(:sell("A", 5))
+  expect receipt.id == 0 and receipt.actions == ["charge A 100"]
+  expect history.repair([:strike(0)]).corrections == [Change { key: "A", before: 100, after: none }]
+  expect history.state == start and lines(history.outstanding()) == ["0: undo charge A 100"]
 }

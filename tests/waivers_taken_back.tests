@@ -105,6 +105,20 @@ test "a job that gets no notice keeps the waivers that were made since" {
   expect history.entries[3].waived() == [:undo("charge C 140")]
 }
 
+test "striking a struck job changes nothing, and nor does taking that back" {
+  var history = three_sales()
+  _ = history.repair([:strike(2)])
+  history.settle([waived(2, "w", :undo("charge B 120"))])
+  second = history.repair([:strike(2)])
+  for report in [second, history.take_back(second)] {
+    expect report.revisions.keys() == [2]
+    expect report.corrections.is_empty() and report.notices.is_empty()
+  }
+
+  expect history.entries[2].outcome.status is :struck
+  expect history.entries[2].waived() == [:undo("charge B 120")] and history.outstanding().is_empty()
+}
+
 test "waivers that another repair ended stay ended" {
   var history = partly_waived_sales()
   redone = history.repair([:replace(3, :sell("C", 7))])
