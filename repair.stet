@@ -10,8 +10,9 @@ import bytes { Bytes }
 import json { Json }
 import tasks
 
-part parts/job, parts/amend, parts/pass, parts/taking_back, parts/notice, parts/outstanding
-part parts/settling, parts/saving, parts/rules, parts/books, parts/recording, parts/replay
+part parts/job, parts/amend, parts/plan, parts/pass, parts/taking_back, parts/notice
+part parts/outstanding, parts/settling, parts/saving
+part parts/rules, parts/books, parts/recording, parts/replay
 
 // A job as the history has it.
 pub data Entry<J: Job> {

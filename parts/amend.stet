@@ -34,15 +34,12 @@ pub data Report<J: Job> {
   revisions: Map<Int, Revision<J>>,
 }
 
-// What the amended history comes to.
-type Plan<J: Job> { report: Report<J>, state: Map<J.Key, J.Value> }
-
 // Returns what `repair` would, and leaves the history as it is.
 pub fn History.preview(self, amendments: [Amendment<J>]) -> Report<J> fails BadAmendment {
   claim succeeds == are_valid(amendments, @entries.size)
   claim if fails problem { is_problem_with(problem, amendments, @entries.size) }
 
-  @plan(replacements_by_id(amendments, @entries.size), Map()).report
+  @plan(:repair(amendments_by_id(amendments, @entries.size))).report
 }
 
 // Amends the history, and reruns the jobs that read a value which turns out different. Later jobs
@@ -99,14 +96,7 @@ pub fn History.repair(edit self, amendments: [Amendment<J>]) -> Report<J> fails 
     every _, revision in result.revisions { is_genuine(revision.after) }
   }
 
-  Plan { report, state } = @plan(replacements_by_id(amendments, @entries.size), Map())
-  install(edit @entries, report.revisions)
-  prove every id, entry in @entries { entry.books().are_sound(id) } by {
-    a_kept_ledger_stays_sound(before[id], entry, id)
-  }
-
-  @state = state
-  report
+  @carry_out(:repair(amendments_by_id(amendments, @entries.size)))
 }
 
 // Returns the id of the first job that would panic in this repair, or none if no job would. It's
@@ -116,53 +106,42 @@ pub fn History.first_panic(self, amendments: [Amendment<J>]) -> Int?
   claim (fails BadAmendment) == not are_valid(amendments, @entries.size)
   claim if fails BadAmendment(problem) { is_problem_with(problem, amendments, @entries.size) }
 
-  replacements = replacements_by_id(amendments, @entries.size)
+  request = Request<J>.repair(amendments_by_id(amendments, @entries.size))
   var pass = Pass<J> { state: @start }
   for id, entry in @entries {
     invariant are_right_doubts(pass.doubts, pass.state, @start, @entries[..id])
 
-    amended = replacements.get(id)
-    stale = pass.first_stale_read(entry, proof_only(@past(id)))
-    revised = tasks.isolated(() => revise(entry, amended, stale, pass.state)) catch stop {
+    _ = pass.step(entry, request.instruction(id), proof_only(@past(id)), (job, state) => {
+      tasks.isolated(() => execute(job, state))
+    }) catch stop {
       // A cancel or a limit leaves it unknown whether any job would panic.
       if stop.reason is not :panic { fail stop }
       return id
-    }
-
-    if revised is some(revision) {
-      pass.amend(entry, revision.after.outcome, proof_only(@past(id)))
-    } else {
-      pass.keep(entry, proof_only(@past(id)))
     }
   }
 
   none
 }
 
-fn install<J: Job>(edit entries: List<Entry<J>>, revisions: Map<Int, Revision<J>>) {
-  proved require every id, _ in revisions { 0 <= id < entries.size }
-  claim identical(entries, with_revisions(old entries, revisions))
-
-  for id, revision in revisions { entries[id] = revision.after }
-}
-
-// Returns the job that is to take each amended one's place, or none if it's struck out.
-fn replacements_by_id<J: Job>(amendments: [Amendment<J>], job_count: Int) -> Map<Int, J?> {
+fn amendments_by_id<J: Job>(
+  amendments: [Amendment<J>],
+  job_count: Int,
+) -> Map<Int, read Amendment<J>> {
   claim succeeds == are_valid(amendments, job_count)
   claim if fails problem { is_problem_with(problem, amendments, job_count) }
   claim if succeeds { indexes(result, amendments) }
 
-  var replacements = Map<Int, J?>()
+  var by_id = Map<Int, read Amendment<J>>()
   for at, amendment in amendments {
-    invariant are_valid(amendments[..at], job_count) and indexes(replacements, amendments[..at])
+    invariant are_valid(amendments[..at], job_count) and indexes(by_id, amendments[..at])
 
     id = amendment.id()
     if not 0 <= id < job_count { fail BadAmendment.unknown_job(id) }
-    if replacements.has(id) { fail BadAmendment.amended_twice(id) }
-    replacements[id] = amendment.replacement()
+    if by_id.has(id) { fail BadAmendment.amended_twice(id) }
+    by_id[id] = amendment
   }
 
-  replacements
+  by_id
 }
 
 fn Amendment.id(self) -> Int {
@@ -171,148 +150,9 @@ fn Amendment.id(self) -> Int {
   }
 }
 
-fn Amendment.replacement(self) -> J? {
+inline fn Amendment.instruction(self) -> Instruction<J> {
   match self {
-    :strike(_) => none
-    :replace(_, job) => job
+    :strike(_) => :strike
+    :replace(_, job) => :replace(job)
   }
-}
-
-// Goes through the history in order, with the state that each job should have seen. A job that
-// saw just that contributes its recorded writes, and isn't run. The whole state is at hand because
-// a job that is rerun may read keys that it never read before. `taken_back` has the revisions of a
-// report that's being taken back.
-fn History.plan(self, replacements: Map<Int, J?>, taken_back: Map<Int, Revision<J>>) -> Plan<J> {
-  spec amended = with_revisions(@entries, result.report.revisions)
-  claim all_reads_hold(@start, amended) and is_state_after(result.state, @start, amended)
-  claim every id, _ in result.report.revisions { 0 <= id < @entries.size }
-  claim every id, entry in @entries {
-    found = result.report.revisions.get(id)
-    if taken_back.get(id) is some(mistake) {
-      is_right_taking_back(found, entry, mistake.before, @start, amended[..id])
-    } else {
-      is_right_revision(found, entry, replacements.get(id), @start, amended[..id])
-    }
-  }
-
-  claim are_corrections(result.report.corrections, @state, result.state)
-  claim are_notices(result.report.notices, @entries, amended)
-  claim every id, revision in result.report.revisions {
-    taken_back.has(id) or is_genuine(revision.after)
-  }
-
-  claim every id, revision in result.report.revisions {
-    taken_back.has(id) or keeps_ledger(revision.before, revision.after)
-  }
-
-  claim result.report.revisions.keys().is_sorted()
-  claim result.report.notices.map(notice => notice.id).is_sorted()
-
-  var revisions = Map<Int, Revision<J>>(), pass = Pass<J> { state: @start }
-  spec var done = List<Entry<J>>()
-  for id, entry in @entries {
-    invariant every other, _ in revisions { 0 <= other < id }
-    invariant revisions.keys().is_sorted()
-    invariant done.size == id and every i in 0..id {
-      identical(
-        done[i],
-        if revisions.get(i) is some(revision) { revision.after } else { @entries[i] },
-      )
-    }
-
-    invariant all_reads_hold(@start, done) and is_state_after(pass.state, @start, done)
-    invariant are_right_doubts(pass.doubts, pass.state, @start, @entries[..id])
-    invariant every i, revision in revisions { taken_back.has(i) or is_genuine(revision.after) }
-    invariant every i, revision in revisions {
-      taken_back.has(i) or keeps_ledger(revision.before, revision.after)
-    }
-
-    invariant every i in 0..id {
-      taken_back.has(i)
-        or is_right_revision(revisions.get(i), @entries[i], replacements.get(i), @start, done[..i])
-    }
-
-    invariant every i in 0..id {
-      taken_back.get(i) is not some(mistake)
-        or is_right_taking_back(revisions.get(i), @entries[i], mistake.before, @start, done[..i])
-    }
-
-    revised = if taken_back.get(id) is some(mistake) {
-      still_fits = pass.fits(mistake.before.outcome.reads)
-      entry.taken_back(mistake.before, still_fits, pass.state)
-    } else {
-      stale = pass.first_stale_read(entry, proof_only(@past(id)))
-      revise(entry, replacements.get(id), stale, pass.state)
-    }
-
-    if revised is some(revision) {
-      pass.amend(entry, revision.after.outcome, proof_only(@past(id)))
-      spec done += [revision.after]
-      revisions[id] = revision
-    } else {
-      pass.keep(entry, proof_only(@past(id)))
-      spec done += [entry]
-    }
-  }
-
-  prove identical(done, with_revisions(@entries, revisions))
-
-  corrections = differences<J>(@state, pass.state)
-  notices = notices_for(revisions)
-  Plan { report: Report { corrections, notices, revisions }, state: pass.state }
-}
-
-// Returns none if the entry stands as it is. `amended` is none if the caller left the job alone.
-fn revise<J: Job>(
-  entry: Entry<J>,
-  amended: J??,
-  take stale: Change<J>?,
-  state: Map<J.Key, J.Value>,
-) -> Revision<J>? {
-  claim if result is some(revision) {
-    is_genuine(revision.after) and keeps_ledger(entry, revision.after)
-  }
-
-  match amended {
-    some(none) => entry.revised(:struck, entry.job, Outcome.struck())
-    some(some(job)) => entry.revised(:replaced, job, execute(job, state))
-    none => entry.revised(:stale_read(try stale), entry.job, execute(entry.job, state))
-  }
-}
-
-fn Entry.revised(self, take cause: Cause<J>, take job: J, take outcome: Outcome<J>) -> Revision<J> {
-  var after = Entry { id: @id, job, outcome, issued: @issued, ledger: @ledger }
-
-  // This is when the job gets a notice.
-  if after.outcome.actions != @outcome.actions { after.end_waivers() }
-  Revision { cause, before: self, after }
-}
-
-fn differences<J: Job>(before: Map<J.Key, J.Value>, after: Map<J.Key, J.Value>) -> List<Change<J>> {
-  claim are_corrections(result, before, after)
-
-  var changes = List<Change<J>>()
-  for key, value in before {
-    invariant are_distinct_changes(changes, before, after)
-    invariant every other: J.Key {
-      changes_key(changes, other)
-        == (before.has(other) and not _rest.has(other) and before.get(other) != after.get(other))
-    }
-
-    if not is_same<J.Value>(value, after.get(key)) {
-      changes.push(Change { key, before: value, after: after.get(key) })
-    }
-  }
-
-  for key, value in after {
-    invariant are_distinct_changes(changes, before, after)
-    invariant every other: J.Key {
-      changes_key(changes, other)
-        == ((before.has(other) or not _rest.has(other)) and before.get(other) != after.get(other))
-    }
-
-    if not before.has(key) { changes.push(Change { key, before: none, after: value }) }
-  }
-
-  changes
 }

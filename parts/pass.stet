@@ -17,7 +17,44 @@ type Pass<J: Job> {
 }
   claim every key, verdict in @verdicts { verdict.1 == (verdict.0.value == @state.get(key)) }
 
-// `entry` is the history's next, after its `past`.
+// Goes past `entry`, which is the history's next after its `past`, and returns its revision if it
+// needs one. `run` is how a job is run.
+//
+// This and what it's given are inline so that the prover can count a repair's runs.
+inline fn Pass.step<J: Job, E>(
+  edit self,
+  entry: Entry<J>,
+  instruction: Instruction<J>,
+  past: ProofOnly<Past<J>>,
+  run: fn(J, Map<J.Key, J.Value>) -> Outcome<J> fails E,
+) -> Revision<J>? fails E {
+  from instruction
+  proved require are_right_doubts(@doubts, @state, past.start, past.entries)
+  proved require reads_hold(entry, past.start, past.entries)
+
+  revision = match instruction {
+    :leave => {
+      stale = @first_stale_read(entry, past) else {
+        @keep(entry, past)
+        return none
+      }
+
+      entry.revised(:stale_read(stale), entry.job, run(entry.job, @state))
+    }
+    :strike => entry.revised(:struck, entry.job, Outcome.struck())
+    :replace(job) => entry.revised(:replaced, job, run(job, @state))
+    :take_back(earlier) => {
+      // Another repair may have changed a value that only the earlier record read.
+      still_fits = @fits(earlier.outcome.reads)
+      outcome = if still_fits { copy earlier.outcome } else { run(earlier.job, @state) }
+      entry.taken_back(earlier, outcome)
+    }
+  }
+
+  @amend(entry, revision.after.outcome, past)
+  revision
+}
+
 fn Pass.first_stale_read(edit self, entry: Entry<J>, past: ProofOnly<Past<J>>) -> Change<J>? {
   spec reads = entry.outcome.reads
 

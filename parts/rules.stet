@@ -353,13 +353,13 @@ pub spec fn are_notices<J: Job>(
     }
 }
 
-// Whether `replacements` says just what the amendments do.
-spec fn indexes<J: Job>(replacements: Map<Int, J?>, amendments: [Amendment<J>]) -> Bool {
-  (every id: Int { replacements.has(id) == is_amended(id, amendments) })
+// Whether `by_id` has just these amendments, each under its job's id.
+spec fn indexes<J: Job>(by_id: Map<Int, read Amendment<J>>, amendments: [Amendment<J>]) -> Bool {
+  (every id: Int { by_id.has(id) == is_amended(id, amendments) })
     and every amendment in amendments {
       match amendment {
-        :strike(id) => replacements.get(id) is some(none)
-        :replace(id, job) => replacements.get(id) is some(some(found)) and identical(found, job)
+        :strike(id) | :replace(id, _) =>
+          by_id.get(id) is some(found) and identical(found, amendment)
       }
     }
 }
@@ -368,35 +368,32 @@ spec fn indexes<J: Job>(replacements: Map<Int, J?>, amendments: [Amendment<J>]) 
 spec fn is_right_revision<J: Job>(
   found: Revision<J>?,
   entry: Entry<J>,
-  amended: J??,
+  instruction: Instruction<J>,
   start: Map<J.Key, J.Value>,
   earlier: [Entry<J>],
 ) -> Bool {
-  revision = found else return amended is none and reads_hold(entry, start, earlier)
-  if not has_right_cause(revision, amended is not none, start, earlier) { return false }
-  if revision.after.id != entry.id { return false }
-
-  is_struck = revision.after.outcome.status is :struck
-  identical(revision.before, entry) and revision.after.issued == entry.issued and match amended {
-    some(none) => is_struck and identical(revision.after.job, entry.job)
-    some(some(job)) => not is_struck and identical(revision.after.job, job)
-    none => not is_struck
-      and identical(revision.after.job, entry.job)
+  revision = found else return instruction is :leave and reads_hold(entry, start, earlier)
+  Revision { cause, before, after } = revision
+  is_struck = after.outcome.status is :struck
+  identical(before, entry) and match instruction {
+    :leave => cause is :stale_read(change)
+      and is_first_stale_read(change, entry.outcome.reads, start, earlier)
       and not reads_hold(entry, start, earlier)
+      and not is_struck
+      and gets_new_record(entry.job, entry, after)
+    :strike => cause is :struck and is_struck and gets_new_record(entry.job, entry, after)
+    :replace(job) => cause is :replaced and not is_struck and gets_new_record(job, entry, after)
+    :take_back(had) => cause is :taken_back
+      and gets_back(had, entry, after, start, earlier)
+      and gets_back_waivers(had, entry, after)
   }
 }
 
-// The same, for an entry that is to get back the record that it `had`.
-spec fn is_right_taking_back<J: Job>(
-  found: Revision<J>?,
-  entry: Entry<J>,
-  had: Entry<J>,
-  start: Map<J.Key, J.Value>,
-  earlier: [Entry<J>],
-) -> Bool {
-  revision = found else return false
-  revision.cause is :taken_back
-    and identical(revision.before, entry)
-    and gets_back(had, entry, revision.after, start, earlier)
-    and gets_back_waivers(had, entry, revision.after)
+// Whether `after` is `before` with these inputs, and is struck out or has a real run of them.
+spec fn gets_new_record<J: Job>(job: J, before: Entry<J>, after: Entry<J>) -> Bool {
+  after.id == before.id
+    and after.issued == before.issued
+    and identical(after.job, job)
+    and is_genuine(after)
+    and keeps_ledger(before, after)
 }

@@ -41,9 +41,9 @@ pub fn History.take_back<J: Job + Equal>(edit self, repaired: Report<J>) -> Repo
     every id, entry in before {
       found = result.revisions.get(id)
       if repaired.revisions.get(id) is some(mistake) {
-        is_right_taking_back(found, entry, mistake.before, @start, @entries[..id])
+        is_right_revision(found, entry, :take_back(mistake.before), @start, @entries[..id])
       } else {
-        is_right_revision(found, entry, none, @start, @entries[..id])
+        is_right_revision(found, entry, :leave, @start, @entries[..id])
       }
     }
   }
@@ -78,14 +78,7 @@ pub fn History.take_back<J: Job + Equal>(edit self, repaired: Report<J>) -> Repo
   }
 
   check_report(@entries, repaired.revisions)
-  Plan { report, state } = @plan(Map(), repaired.revisions)
-  install(edit @entries, report.revisions)
-  prove every id, entry in @entries { entry.books().are_sound(id) } by {
-    a_kept_ledger_stays_sound(before[id], entry, id)
-  }
-
-  @state = state
-  report
+  @carry_out(:take_back(repaired.revisions))
 }
 
 fn check_report<J: Job + Equal>(entries: [Entry<J>], revisions: Map<Int, Revision<J>>) {
@@ -150,16 +143,8 @@ fn Matches.are_equal(edit self, reads: [Cell<J>], others: [Cell<J>]) -> Bool {
 }
 
 // What was issued or settled has happened, so that doesn't come from `earlier`.
-fn Entry.taken_back(
-  self,
-  earlier: Entry<J>,
-  still_fits: Bool,
-  state: Map<J.Key, J.Value>,
-) -> Revision<J> {
+fn Entry.taken_back(self, earlier: Entry<J>, take outcome: Outcome<J>) -> Revision<J> {
   claim gets_back_waivers(earlier, self, result.after)
-
-  // Another repair may have changed a value that only the earlier record read.
-  outcome = if still_fits { copy earlier.outcome } else { execute(earlier.job, state) }
 
   // A job that gets no notice keeps its waivers, and the earlier ones were about the earlier list.
   revives = outcome.actions != @outcome.actions and outcome.actions == earlier.outcome.actions
