@@ -35,6 +35,7 @@ fn History.plan(self, request: Request<J>) -> Plan<J> {
   claim result.report.notices.map(notice => notice.id).is_sorted()
 
   var revisions = Map<Int, Revision<J>>(), pass = Pass<J> { state: @start }
+  var verdicts = Verdicts<J> {}  // A repair never looks at these, or keeps them up.
   spec var done = List<Entry<J>>()
   for id, entry in @entries {
     invariant every other, _ in revisions { 0 <= other < id }
@@ -48,17 +49,25 @@ fn History.plan(self, request: Request<J>) -> Plan<J> {
 
     invariant all_reads_hold(@start, done) and is_state_after(pass.state, @start, done)
     invariant are_right_doubts(pass.doubts, pass.state, @start, @entries[..id])
+    invariant request is :repair(_) or are_right_verdicts(verdicts, pass.state)
     invariant every i in 0..id {
       is_right_revision(revisions.get(i), @entries[i], request.instruction(i), @start, done[..i])
     }
 
-    found = pass.step(
-      entry,
-      request.instruction(id),
-      proof_only(@past(id)),
-      (job, state) => execute(job, state),
-    )
-    spec done += [found?.after else entry]
+    instruction = request.instruction(id)
+    found = pass.step(entry, instruction, proof_only(@past(id)), (job, state) => {
+      // An earlier record is reused, unless another repair has changed a value that it read.
+      if instruction is :take_back(earlier) and verdicts.all_hold(earlier.outcome.reads, state) {
+        return earlier.outcome
+      }
+
+      execute(job, state)
+    })
+
+    latest = found?.after else entry
+    if request is :take_back(_) { verdicts.forget(latest.outcome.writes) }
+    proof writes_decide_their_keys(latest.outcome.writes)
+    spec done += [latest]
     if found is some(revision) { revisions[id] = revision }
   }
 

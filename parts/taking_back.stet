@@ -110,7 +110,7 @@ fn check_report<J: Job + Equal>(entries: [Entry<J>], revisions: Map<Int, Revisio
   }
 }
 
-// Inputs that hold a NaN don't equal themselves, yet their repair has to be able to be taken back.
+// Whether the job still has the inputs and results that a repair `left` it with.
 fn Entry.is_as_left<J: Job + Equal>(self, left: Entry<J>, edit matches: Matches<J>) -> Bool {
   from self, left
 
@@ -119,28 +119,11 @@ fn Entry.is_as_left<J: Job + Equal>(self, left: Entry<J>, edit matches: Matches<
     and matches.are_equal(@outcome.reads, reads)
     and @outcome.writes == writes
     and @outcome.actions == actions
-    and (@job == left.job or (@job != @job and left.job != left.job))
+    and are_same_inputs(@job, left.job)
 }
 
-// The last two reads of each key that were found equal. The history and a report may each have
-// their own copy of a large value, and the next job's reads then share those same two.
-type Matches<J: Job> { last: Map<J.Key, (read Cell<J>, read Cell<J>)> = Map() }
-  claim every _, pair in @last { pair.0 == pair.1 }
-
-fn Matches.are_equal(edit self, reads: [Cell<J>], others: [Cell<J>]) -> Bool {
-  from reads, others
-  claim result == (reads == others)
-
-  if reads.size != others.size { return false }
-  for at, cell in reads {
-    other = others[at]
-    is_known = @last.get(cell.key) is some((a, b)) and a == cell and b == other
-    if not is_known and cell != other { return false }
-    @last[cell.key] = (cell, other)
-  }
-
-  true
-}
+// Inputs that hold a NaN don't equal themselves, yet their repair has to be able to be taken back.
+fn are_same_inputs<J: Equal>(a: J, b: J) -> Bool { a == b or (a != a and b != b) }
 
 // What was issued or settled has happened, so that doesn't come from `earlier`.
 fn Entry.taken_back(self, earlier: Entry<J>, take outcome: Outcome<J>) -> Revision<J> {
