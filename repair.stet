@@ -11,7 +11,7 @@ import json { Json }
 import tasks
 
 part parts/job, parts/amend, parts/plan, parts/pass, parts/comparing, parts/taking_back
-part parts/notice, parts/outstanding, parts/settling, parts/saving
+part parts/notice, parts/outstanding, parts/settling, parts/ledger, parts/saving
 part parts/rules, parts/books, parts/recording, parts/replay
 
 // A job as the history has it.

@@ -52,7 +52,7 @@ pub fn History.repair(edit self, amendments: [Amendment<J>]) -> Report<J> fails 
   claim if fails { identical(self, old self) }
   claim identical(@start, old @start) and @entries.size == before.size
   claim every id, entry in before { @entries[id].issued == entry.issued }
-  claim every id, entry in before { keeps_ledger(entry, @entries[id]) }
+  claim every id, entry in before { ends_waivers_at_notice(entry, @entries[id]) }
   claim if succeeds {
     every id, entry in before { follows_amendments(id, entry, @entries[id], amendments) }
   }

@@ -72,11 +72,11 @@ pub spec fn Books.has_ended(self, place: Int) -> Bool {
 pub spec fn Books.times_waived(self, item: Item<J>) -> Int {
   decreases @settlements.size
   claim 0 <= result <= @times_needed(item)
+  claim if @settlements.size <= @before_notice { result == 0 }
 
   last = @settlements.last() else return 0
-  if @settlements.size == @before_notice { return 0 }
   earlier = @up_to(@settlements.size - 1).times_waived(item)
-  counts = last.resolution == :waived(item) and not @overtaken.has(@settlements.size - 1)
+  counts = last.resolution == :waived(item) and not @has_ended(@settlements.size - 1)
   min(earlier + if counts { 1 } else { 0 }, @times_needed(item))
 }
 
@@ -191,16 +191,13 @@ proof fn one_more<J: Job>(books: Books<J>, next: Settlement<J>) {
 
   claim every item: Item<J> {
     after.times_waived(item)
-      == if after.settlements.size == books.before_notice {
-        0
-      } else if next.resolution == :waived(item)
-          and not books.overtaken.has(books.settlements.size) {
-            min(books.times_waived(item) + 1, after.times_needed(item))
-          } else if next.resolution.item() == item {
-            min(books.times_waived(item), after.times_needed(item))
-          } else {
-            books.times_waived(item)
-          }
+      == if next.resolution == :waived(item) and not books.has_ended(books.settlements.size) {
+        min(books.times_waived(item) + 1, after.times_needed(item))
+      } else if next.resolution.item() == item {
+        min(books.times_waived(item), after.times_needed(item))
+      } else {
+        books.times_waived(item)
+      }
   }
 
   prove after.up_to(books.settlements.size) == books
@@ -226,6 +223,6 @@ proof fn a_good_batch_keeps_books_sound<J: Job>(
 
 proof fn a_kept_ledger_stays_sound<J: Job>(before: Entry<J>, after: Entry<J>, id: Int) {
   require before.books().are_sound(id), after.issued == before.issued
-  require keeps_ledger(before, after) or keeps_settlements(before, after)
+  require ends_waivers_at_notice(before, after) or keeps_settlements(before, after)
   claim after.books().are_sound(id)
 }

@@ -185,13 +185,18 @@ pub spec fn keeps_settlements<J: Job>(before: Entry<J>, after: Entry<J>) -> Bool
 }
 
 // Whether a repair kept a job's settlements, and ended its waivers just if it gave it a notice.
-pub spec fn keeps_ledger<J: Job>(before: Entry<J>, after: Entry<J>) -> Bool {
+pub spec fn ends_waivers_at_notice<J: Job>(before: Entry<J>, after: Entry<J>) -> Bool {
   opaque
   was = before.books()
   now = after.books()
   keeps_settlements(before, after)
     and now.before_notice
       == if now.due == was.due { was.before_notice } else { was.settlements.size }
+}
+
+// This is the earlier name for that, which an importer's claims may use.
+pub spec fn keeps_ledger<J: Job>(before: Entry<J>, after: Entry<J>) -> Bool {
+  ends_waivers_at_notice(before, after)
 }
 
 // Whether job `id` is there, with the inputs and results of `left`. Inputs that hold a NaN don't
@@ -258,7 +263,7 @@ pub spec fn gets_back_waivers<J: Job>(had: Entry<J>, before: Entry<J>, after: En
       and not before.books().are_acted_on_since(had.books()) {
     keeps_settlements(before, after) and has_waivers_of(had, after)
   } else {
-    keeps_ledger(before, after)
+    ends_waivers_at_notice(before, after)
   }
 }
 
@@ -399,5 +404,5 @@ spec fn gets_new_record<J: Job>(job: J, before: Entry<J>, after: Entry<J>) -> Bo
     and after.issued == before.issued
     and identical(after.job, job)
     and is_genuine(after)
-    and keeps_ledger(before, after)
+    and ends_waivers_at_notice(before, after)
 }

@@ -9,20 +9,6 @@ pub type Resolution<J: Job> = undone(J.Action) | performed(J.Action) | waived(It
 // The reference is any text, such as a refund's number, that the job with this id hasn't used.
 pub data Settlement<J: Job> { id: Int, reference: Text, resolution: Resolution<J> }
 
-// A job's settlements, oldest first. What stands and what's outstanding follow from these.
-pub data Ledger<J: Job> {
-  // A repair makes several copies of each entry that it revises, and they share this.
-  settlements: Frozen<List<Settlement<J>>>,
-  // How many of them came before the job's latest notice, which ended the waivers among those.
-  // Taking back a repair sets this back to the notice before.
-  before_notice: Size,
-  // The places of the waivers after those that have ended all the same, since they were about a
-  // repair that was taken back. A ledger that has none is saved without it.
-  overtaken: Frozen<List<Int>>? = none,
-}
-  where before_notice <= settlements.size,
-    overtaken is not some(places) or places.all(place => place < settlements.size)
-
 // If several of these apply to a settlement, the first is given.
 pub type Objection = unknown_job | reference_used | not_standing | not_outstanding
 
@@ -90,37 +76,6 @@ fn record_batch<J: Job>(edit entries: List<Entry<J>>, batch: [Settlement<J>]) {
   }
 }
 
-// Every settlement of the job, oldest first.
-pub fn Entry.settlements(self) -> [Settlement<J>] {
-  claim result == @books().settlements
-
-  if @ledger is some(ledger) { ledger.settlements.value } else { [] }
-}
-
-fn Entry.settled_before_notice(self) -> Int { @ledger?.before_notice else 0 }
-
-fn Entry.overtaken(self) -> [Int] {
-  if @ledger is some(ledger) and ledger.overtaken is some(places) { places.value } else { [] }
-}
-
-fn Entry.end_waivers(edit self) {
-  if edit @ledger is some(ledger) {
-    ledger.before_notice = ledger.settlements.size
-    ledger.overtaken = none
-  }
-}
-
-fn Entry.record(edit self, settlements: [Settlement<J>]) {
-  proved require not settlements.is_empty()
-  claim is_settled(old self, self, settlements)
-
-  if edit @ledger is some(ledger) {
-    ledger.settlements.edit_value(earlier => earlier.extend(settlements))
-  } else {
-    @ledger = Ledger { settlements: Frozen.of(copy settlements), before_notice: 0 }
-  }
-}
-
 fn check_batch<J: Job>(entries: [Entry<J>], batch: [Settlement<J>]) {
   claim succeeds == can_settle(entries, batch)
   claim if fails problem { is_first_problem(problem, entries, batch) }
@@ -172,19 +127,17 @@ fn Entry.tally(self) -> Tally<J> {
   claim result.sums_up(@books())
 
   var tally = Tally.unsettled(self)
-  overtaken = Set.of(@overtaken())
+  ended = @ended_waivers()
   for at, settlement in @settlements() {
     invariant tally.sums_up(@books().up_to(at))
 
-    if settlement.resolution is :waived(_) and overtaken.has(at) {
+    if settlement.resolution is :waived(_) and ended.has(at) {
       proof one_more(@books().up_to(at), settlement)
       prove @books().up_to(at + 1) == @books().up_to(at).plus([settlement])
-      tally.references.add(settlement.reference)
+      tally.references.add(settlement.reference)  // That is all that's left of an ended waiver.
     } else {
       tally.add(settlement, proof_only(@books().up_to(at)))
     }
-
-    if at + 1 == @settled_before_notice() { tally.waived.clear() }
   }
 
   tally
@@ -208,9 +161,7 @@ fn Tally.add(edit self, settlement: Settlement<J>, books: ProofOnly<Books<J>>) {
   proved require @has_facts_of(books)
   claim @has_facts_of(books.plus([settlement]))
   claim if (old self).sums_up(books)
-      and books.settlements.size + 1 != books.before_notice
-      and not (settlement.resolution is :waived(_)
-        and books.overtaken.has(books.settlements.size)) {
+      and not (settlement.resolution is :waived(_) and books.has_ended(books.settlements.size)) {
     @sums_up(books.plus([settlement]))
   }
 

@@ -50,7 +50,7 @@ pub fn History.take_back<J: Job + Equal>(edit self, repaired: Report<J>) -> Repo
 
   claim if succeeds {
     every id, entry in before {
-      repaired.revisions.has(id) or keeps_ledger(entry, @entries[id])
+      repaired.revisions.has(id) or ends_waivers_at_notice(entry, @entries[id])
     }
   }
 
@@ -134,41 +134,4 @@ fn Entry.taken_back(self, earlier: Entry<J>, take outcome: Outcome<J>) -> Revisi
   var revision = @revised(:taken_back, earlier.job, outcome)
   if revives { revision.after.bring_back_waivers(earlier) }
   revision
-}
-
-// Leaves in force just the waivers that were in force in `earlier`, unless people have acted since.
-fn Entry.bring_back_waivers(edit self, earlier: Entry<J>) {
-  spec ended = old @books()
-
-  proved require @books().before_notice == @books().settlements.size
-  claim identical(self, Entry { ..old self, ledger: @ledger })
-  claim @books().settlements == ended.settlements and (@ledger is none) == (old @ledger is none)
-  claim if ended.starts_with(earlier.books()) and not ended.are_acted_on_since(earlier.books()) {
-    has_waivers_of(earlier, self)
-  } else {
-    identical(self, old self)
-  }
-
-  was = earlier.ledger else return
-  edit ledger = @ledger else return
-
-  // In a report from another history, the same places may hold other waivers.
-  count = was.settlements.size
-  if ledger.settlements.value.first_items(count) != was.settlements.value { return }
-
-  var since = List<Int>()
-  for place in count..ledger.settlements.size {
-    // A job's waivers are decided together, on what stood then, so one refund outdates them all.
-    if ledger.settlements.value[place].resolution is not :waived(_) { return }
-    since.push(place)
-  }
-
-  ledger.before_notice = was.before_notice
-
-  // allow(slow-guard): there are no more places than the settlements that were just compared
-  ledger.overtaken = if since.is_empty() {
-    was.overtaken
-  } else {
-    Frozen.of(earlier.overtaken() + since)
-  }
 }
