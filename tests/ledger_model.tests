@@ -1,14 +1,13 @@
 // Compares the package with a model that keeps plain lists of what stands and what's waived, and
 // changes them one settlement at a time.
 
-import bytes
-import json
 import random
 import repair {
   Amendment, BadReport, BadSettlement, History, Item, Objection, Outstanding, Report, Resolution,
   Settlement,
 }
 import ./exchange { Trade }
+import ./formats { Format }
 
 data Books {
   // What the job requests, unless it's struck out.
@@ -177,8 +176,8 @@ test "any runs, repairs, batches, takings back and restores agree with plain lis
     }
 
     match rng.below(20) {
-      0 => history = json.decode_saved<History<Trade>>(json.encode(history))
-      1 => history = try bytes.try_decode<History<Trade>>(bytes.encode(history))
+      0 => history = Format.json.reload(history)
+      1 => history = Format.bytes.reload(history)
       2..=4 => {
         id = rng.below(model.size)
         repairs.push(check_repair(edit history, edit model, id, random_actions(edit rng)))

@@ -8,6 +8,7 @@ import repair {
   Amendment, BadAmendment, BadReport, Cause, Change, Entry, History, Job, Notice, Refusal, Report,
   Transaction,
 }
+import ./formats { Format, Layout }
 
 // With so few keys and values, jobs often meet, and often write the value that was already there.
 type Digit = Int where 0 <= it <= 3
@@ -157,14 +158,13 @@ fn Model.picked(self, picks: [Pick]) -> Map<Int, Program?> {
 }
 
 type BadId = negative | past_the_end | repeated
-type Format = json | bytes | json_entries
 
 type Step =
   | run(Runnable)
   | amend(List<Pick>)
   // A batch with one more amendment, whose number says where in the batch it goes.
   | amend_badly(List<Pick>, BadId, Pick)
-  | save_and_restore(Format)
+  | save_and_restore(Format, Layout)
   // The number counts back from the latest report.
   | take_back(u8)
 
@@ -183,8 +183,8 @@ fn check_steps(start: Map<Int, Int>, steps: [Step]) {
       :amend(picks) => check_repair(edit history, edit model, model.picked(picks))
       :amend_badly(picks, bad_id, extra) =>
         check_rejection(edit history, model.picked(picks), bad_id, extra)
-      :save_and_restore(format) => {
-        loaded = saved_and_restored(history, format)
+      :save_and_restore(format, layout) => {
+        loaded = format.reload_history(history, layout)
         expect_same(loaded, history)
         history = loaded
       }
@@ -360,18 +360,6 @@ fn check_rejection(
   expect_same(history, before)
 }
 
-fn saved_and_restored(history: History<Program>, format: Format) -> History<Program> {
-  match format {
-    :json => json.decode<History<Program>>(json.encode(history))
-    :bytes =>
-      bytes.try_decode<History<Program>>(bytes.encode(history)) else panic("it was just saved")
-    :json_entries => History.restore(
-      history.start,
-      history.entries.map(entry => json.decode<Entry<Program>>(json.encode(entry))),
-    )
-  }
-}
-
 fn expect_same(history: History<Program>, other: History<Program>) {
   expect history.start == other.start
   expect history.entries == other.entries
@@ -421,7 +409,8 @@ test "a long history that's repaired many times agrees with a full replay" (seed
 // A step that has to leave the history as it is.
 fn random_interruption(edit rng: random.Rng) -> Step {
   if rng.below(2) == 0 {
-    return :save_and_restore(Format.all[rng.below(Format.all.size)])
+    format = Format.all[rng.below(Format.all.size)]
+    return :save_and_restore(format, Layout.all[rng.below(Layout.all.size)])
   }
 
   picks = List.filled_by(rng.below(4), _ => random_pick(edit rng))

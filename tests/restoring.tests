@@ -1,10 +1,9 @@
 // Entries that are saved one by one can be lost, doubled or put out of order.
 
-import bytes
-import codec
 import json
 import repair { Entry, History, Inconsistent, OutOfPlace, Saved }
 import ./exchange { Trade, three_sales }
+import ./formats { Format }
 import ./shop { state_of }
 
 // The entries of `three_sales`, as the package wrote them before it saved ids.
@@ -22,25 +21,8 @@ const old_hex: List<Text> = [
   "830881c38f08f2843113a4cd8cd7d1f3a102949179a0188c4143c0b66da102949179a0144472617465614c636861726765204320313430614c636861726765204320313430c25ec7414307",
 ]
 
-type Format = json | bytes
-
-fn Format.old_entries(self) -> List<Entry<Trade>> {
-  match self {
-    :json => old_json.map(line => json.decode_saved<Entry<Trade>>(line))
-    :bytes => old_hex.map(hex => entry_in(codec.from_hex(hex) else panic("the samples are hex")))
-  }
-}
-
-// Saves each entry alone, and loads it.
-fn Format.new_entries(self, history: History<Trade>) -> List<Entry<Trade>> {
-  match self {
-    :json => history.entries.map(entry => json.decode_saved<Entry<Trade>>(json.encode(entry)))
-    :bytes => history.entries.map(entry => entry_in(bytes.encode(entry)))
-  }
-}
-
-fn entry_in(saved: [u8]) -> Entry<Trade> {
-  bytes.try_decode<Entry<Trade>>(saved) else panic("a saved entry didn't load")
+fn entries_before_ids(format: Format) -> List<Entry<Trade>> {
+  List.filled_by(old_json.size, id => format.load_sample(old_json[id], old_hex[id]))
 }
 
 fn restore(entries: [Entry<Trade>], ids: [Int]) -> History<Trade> {
@@ -48,14 +30,14 @@ fn restore(entries: [Entry<Trade>], ids: [Int]) -> History<Trade> {
 }
 
 test "entries that are lost, doubled or out of order are rejected" {
-  entries = each(Format.all).new_entries(three_sales())
+  entries = each(Format.all).reload_each(three_sales().entries)
   expect restore(entries, [0, 2, 3]) fails OutOfPlace { place: 1, saved_id: 2 }
   expect restore(entries, [0, 1, 1, 2, 3]) fails OutOfPlace { place: 2, saved_id: 1 }
   expect restore(entries, [0, 2, 1, 3]) fails OutOfPlace { place: 1, saved_id: 2 }
 }
 
 test "an entry that's out of place is called that, even if its read is contradicted too" {
-  entries = each(Format.all).new_entries(three_sales())
+  entries = each(Format.all).reload_each(three_sales().entries)
   expect restore(entries, [1, 2, 3]) fails OutOfPlace { place: 0, saved_id: 1 }
 }
 
@@ -67,7 +49,7 @@ test "the first fault is named, whichever kind it is" {
 }
 
 test "a loss from the very end isn't noticed" {
-  var history = restore(each(Format.all).new_entries(three_sales()), [0, 1, 2])
+  var history = restore(each(Format.all).reload_each(three_sales().entries), [0, 1, 2])
   expect history.state == state_of([("rate", 20), ("A", 100), ("B", 120)])
   expect history.run(:sell("D", 1)).id == 3
 }
@@ -82,12 +64,12 @@ test "a whole history doesn't load with an entry cut out of its text" {
 
 test "old entries restore, also among new ones, and are saved with their ids from then on" {
   format = each(Format.all)
-  var entries = format.old_entries()
+  var entries = entries_before_ids(format)
   var history = restore(entries, [0, 1, 2, 3])
   expect history.state == state_of([("rate", 20), ("A", 100), ("B", 120), ("C", 140)])
   expect history.repair([:strike(2)]) == three_sales().preview([:strike(2)])
 
-  saved_anew = format.new_entries(history)
+  saved_anew = format.reload_each(history.entries)
   entries[2] = saved_anew[2]
   expect restore(entries, [0, 1, 2, 3]).state == state_of([("rate", 20), ("A", 100), ("C", 140)])
   expect restore(entries, [0, 2, 3]) fails OutOfPlace { place: 1, saved_id: 2 }
@@ -98,14 +80,16 @@ type SaleId = Int where 1 <= it <= 3
 data Pick { id: SaleId, is_old: Bool }
 
 test "a mix of old and new entries loads exactly if each new one is in place" (sales: List<Pick>) {
-  old_entries = Format.json.old_entries()
-  new_entries = Format.json.new_entries(three_sales())
+  old_entries = entries_before_ids(:json)
+  new_entries = Format.json.reload_each(three_sales().entries)
   var saved = Saved<Trade> { start: Map(), entries: [old_entries[0]] }, is_in_place = true
   for pick in sales {
     if not pick.is_old and pick.id != saved.entries.size { is_in_place = false }
     saved.entries.push(if pick.is_old { old_entries[pick.id] } else { new_entries[pick.id] })
   }
 
-  expect (json.try_decode<History<Trade>>(json.encode(saved)) is not none) == is_in_place
-  expect (bytes.try_decode<History<Trade>>(bytes.encode(saved)) is not none) == is_in_place
+  for format in Format.all {
+    loaded: History<Trade>? = format.try_reload_as(saved)
+    expect (loaded is not none) == is_in_place
+  }
 }

@@ -1,19 +1,11 @@
 // Taking back a repair whose report was saved, perhaps by an earlier version of the package.
 
-import bytes { Anywhere, Bytes }
+import bytes
 import codec
-import json { Json }
+import json
 import repair { History, Report }
 import ./exchange { Trade, lines, repriced_sales, three_sales, undone, waived, waived_sales }
-
-type Format = json | bytes
-
-fn Format.reload<T: Json + Bytes<Anywhere> + Owned>(self, value: T) -> T {
-  match self {
-    :json => json.decode_saved<T>(json.encode(value))
-    :bytes => bytes.try_decode<T>(bytes.encode(value)) else panic("it was just saved")
-  }
-}
+import ./formats { Format }
 
 test "a report that was saved and loaded is taken back, and the new report can be saved" {
   var history = three_sales()
@@ -23,7 +15,7 @@ test "a report that was saved and loaded is taken back, and the new report can b
   var loaded = format.reload(history)
   report = loaded.take_back(format.reload(repaired))
   expect report == history.take_back(repaired)
-  expect format.reload(report) == report
+  expect report == format.reload(report)
   expect json.encode(loaded) == json.encode(three_sales())
   expect bytes.encode(loaded) == bytes.encode(three_sales())
 }

@@ -8,30 +8,15 @@ import ./exchange {
   Trade, five_items, lines, partly_settled_sales, performed, repriced_sales, set_rate, three_sales,
   undone, waived,
 }
-
-type Form = json | bytes | json_entries | bytes_entries
-
-// Returns none if what was saved is rejected.
-fn Form.save_and_load(self, entries: [Entry<Trade>]) -> History<Trade>? {
-  saved = Saved<Trade> { start: Map(), entries }
-  loaded = match self {
-    :json => return json.try_decode<History<Trade>>(json.encode(saved))
-    :bytes => return bytes.try_decode<History<Trade>>(bytes.encode(saved))
-    :json_entries => entries.map(entry => json.decode_saved<Entry<Trade>>(json.encode(entry)))
-    :bytes_entries => entries.map(entry => {
-      bytes.try_decode<Entry<Trade>>(bytes.encode(entry)) else panic("it was just saved")
-    })
-  }
-
-  History.restore(Map(), loaded) catch _ { return none }
-}
+import ./formats { Format, Layout }
 
 test "settlements and waivers are saved, whole and entry by entry" {
   var history = partly_settled_sales()
   history.settle([waived(3, "w1", :undo("charge C 140")), waived(3, "w2", :perform("charge C 14"))])
 
-  form = each(Form.all)
-  var loaded = try form.save_and_load(history.entries)
+  format = each(Format.all)
+  layout = each(Layout.all)
+  var loaded = format.reload_history(history, layout)
   expect lines(loaded.outstanding()) == ["2: perform charge B 12"]
   expect loaded.settle([performed(1, "r2", "mail")]) fails BadSettlement {
     place: 0,
@@ -43,7 +28,7 @@ test "settlements and waivers are saved, whole and entry by entry" {
   expect lines(loaded.outstanding()) == five_items
 
   // The waivers stay ended.
-  expect lines((try form.save_and_load(loaded.entries)).outstanding()) == five_items
+  expect lines(format.reload_history(loaded, layout).outstanding()) == five_items
 }
 
 test "a ledger's saved form stays as it is" {
@@ -79,7 +64,11 @@ test "saved settlements can't undo what didn't stand, repeat a reference or be a
 
   entries = entries_with([undone(1, "r1", "charge A 100"), bad, performed(1, "r3", "charge A 10")])
   expect History.restore(Map(), entries) fails BadLedger { id: 1, place: 1 }
-  expect each(Form.all).save_and_load(entries) is none
+
+  format = each(Format.all)
+  whole: History<Trade>? = format.try_reload_as(Saved { start: Map(), entries })
+  expect whole is none
+  expect History.restore(Map(), format.reload_each(entries)) fails BadLedger { id: 1, place: 1 }
 }
 
 test "a whole history with an impossible settlement fails to load, and says so" {
@@ -122,8 +111,12 @@ expect "{BadLedger { id: 7, place: 2 }}" == "settlement 2 of job 7 couldn't have
 
 test "a saved waiver of an item that wasn't outstanding waives nothing, then or later" {
   entries = entries_with([waived(1, "w", :undo("mail")), performed(1, "r1", "mail")])
-  expect (try each(Form.all).save_and_load(entries)).entries[1].outstanding()
-    == [:undo("charge A 100"), :undo("mail"), :perform("charge A 10")]
+  format = each(Format.all)
+  whole: History<Trade> = format.reload_as(Saved { start: Map(), entries })
+  for loaded in [whole, History.restore(Map(), format.reload_each(entries))] {
+    expect loaded.entries[1].outstanding()
+      == [:undo("charge A 100"), :undo("mail"), :perform("charge A 10")]
+  }
 }
 
 // `repriced_sales` with job 2 struck out, as the package wrote it before it had settlements.

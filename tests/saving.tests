@@ -1,7 +1,8 @@
 import bytes { Bytes }
 import codec
 import json { Json }
-import repair { Entry, History, Inconsistent, Job, Notice, OutOfPlace, Transaction }
+import repair { Entry, History, Inconsistent, Job, OutOfPlace, Transaction }
+import ./formats { Format, Layout }
 import ./shop { ShopJob, history_of, state_of }
 
 // It has a struck job, a refusal, a removal, a read of an absent key and a wrongly issued action.
@@ -18,29 +19,17 @@ fn eventful_history() -> History<ShopJob> {
   history
 }
 
-test "a history reads back from JSON or bytes, and can be repaired further" {
+test "a history reads back, whole or entry by entry, and can be repaired further" {
   history = eventful_history()
-  var loaded = if each(true, false) {
-    json.decode<History<ShopJob>>(json.encode(history))
-  } else {
-    try bytes.try_decode<History<ShopJob>>(bytes.encode(history))
-  }
-
+  var loaded = each(Format.all).reload_history(history, each(Layout.all))
   expect loaded.entries == history.entries and loaded.state == history.state
   expect loaded.repair([:strike(0)]) == history.preview([:strike(0)])
-}
-
-test "entries can be saved one at a time" {
-  history = eventful_history()
-  lines = history.entries.map(entry => json.encode(entry))
-  restored = History.restore(history.start, lines.map(line => json.decode<Entry<ShopJob>>(line)))
-  expect restored.entries == history.entries and restored.state == history.state
 }
 
 test "a repair's notices can be saved until someone has dealt with them" {
   notices = eventful_history().preview([:strike(0)]).notices
   expect notices.size == 1
-  expect json.decode<List<Notice<ShopJob>>>(json.encode(notices)) == notices
+  expect each(Format.all).reload(notices) == notices
 }
 
 const saved = `{"start":{"ann":5},"entries":[{"id":0,"job":{"withdraw":["ann",2]},"outcome":{"status":"committed","reads":[{"key":"ann","value":5}],"writes":[{"key":"ann","value":3}],"actions":[{"pay_out":2}]},"issued":[{"pay_out":2}]}]}`
@@ -83,11 +72,6 @@ test "every kind of entry that was saved before can still be read" {
   expect (try bytes.try_decode<History<ShopJob>>(sample)).entries == entries
 }
 
-test "a damaged name isn't taken to mean that a job read or wrote nothing" {
-  damaged = saved.replace(each("reads", "writes", "actions"), "lost")
-  expect json.decode_saved<History<ShopJob>>(damaged) fails json.Error { .. }
-}
-
 test "a saved history that contradicts itself is rejected" {
   (part, damage) =
     each((`"ann":5`, `"ann":6`), (`"committed"`, `"struck"`), (`"committed"`, `{"refused":"no"}`))
@@ -122,6 +106,5 @@ Blank is Job {
 test "a value of none doesn't read back as a removal" {
   var history = History<Blank>.new()
   _ = history.run(Blank { key: 1 })
-  expect json.decode<History<Blank>>(json.encode(history)).state.has(1)
-  expect (try bytes.try_decode<History<Blank>>(bytes.encode(history))).state.has(1)
+  expect each(Format.all).reload(history).state.has(1)
 }

@@ -6,6 +6,7 @@ import bytes { Anywhere, Bytes }
 import json { Json }
 import repair { Change, Entry, History, Job, Settlement, Start, Transaction }
 import ./exchange { Trade, lines }
+import ./formats { Format }
 import ./shop { state_of }
 
 data OldAccount is Json, Bytes { id: u8 }
@@ -82,18 +83,6 @@ fn Trading.in_later_release(self) -> History<Sale> {
   history
 }
 
-type Format = json | bytes
-
-fn Format.reload<Read: Json + Bytes<Anywhere> + Owned, Written: Json + Bytes<Anywhere>>(
-  self,
-  value: Written,
-) -> Read {
-  match self {
-    :json => json.decode_saved<Read>(json.encode(value))
-    :bytes => bytes.try_decode<Read>(bytes.encode(value)) else panic("it was just saved")
-  }
-}
-
 test "a job that an earlier release saved is upgraded before it's rerun" {
   earlier = Trading { float: 0, sales: [(0, 1), (0, 3)] }.in_earlier_release()
   var history = json.decode<History<Sale>>(json.encode(earlier))
@@ -107,13 +96,13 @@ fn expect_loads_as<J: Json + Bytes<Anywhere> + Job of Json + Bytes<Anywhere>>(
   wanted: History<Sale>,
 ) {
   for format in Format.all {
-    loaded: History<Sale> = format.reload(saved)
+    loaded: History<Sale> = format.reload_as(saved)
     expect loaded.start == wanted.start and loaded.entries == wanted.entries
 
     restored: History<Sale> = format.reload_in_parts(saved)
     expect json.encode(restored) == json.encode(loaded) and restored.state == loaded.state
     for id, entry in saved.entries {
-      loaded_entry: Entry<Sale> = format.reload(entry)
+      loaded_entry: Entry<Sale> = format.reload_as(entry)
       expect loaded_entry == wanted.entries[id]
     }
   }
@@ -146,8 +135,8 @@ fn expect_both_load<Old: Json + Bytes<Anywhere>, New: Json + Bytes<Anywhere> + O
   later: New,
 ) {
   for format in Format.all {
-    upgraded: New = format.reload(earlier)
-    loaded: New = format.reload(later)
+    upgraded: New = format.reload_as(earlier)
+    loaded: New = format.reload_as(later)
     expect upgraded == later and loaded == later
   }
 }
@@ -163,16 +152,6 @@ test "all that a call hands out can be saved, whole or in parts" (trading: Tradi
   expect_both_load(old_report.corrections, report.corrections)
   expect_both_load(old_report.notices, report.notices)
   expect_both_load(old_report.revisions, report.revisions)
-}
-
-// Saves the starting state and each entry by itself, as README.md shows, and restores them.
-fn Format.reload_in_parts<New: Json + Bytes<Anywhere> + Job of Json + Bytes<Anywhere>, Old: Json + Bytes<Anywhere> + Job of Json + Bytes<Anywhere>>(
-  self,
-  saved: History<Old>,
-) -> History<New> {
-  start: Start<New> = @reload(saved.start_to_save())
-  entries: List<Entry<New>> = saved.entries.map(entry => @reload(entry))
-  History.restore(start.state, entries)
 }
 
 // A bank's keys and jobs stay as they were, so nothing fails if its balances aren't upgraded.
@@ -226,7 +205,7 @@ test "a job that read the starting state still fits it after an upgrade" {
 test "a starting state that was saved as a bare Map restores while the types are unchanged" {
   format = each(Format.all)
   history = Trading { float: 5, sales: [(0, 3)] }.in_later_release()
-  start: Map<Account, Money> = format.reload(history.start)
+  start: Map<Account, Money> = format.reload_as(history.start)
   expect History.restore(start, history.entries).state == history.state
 }
 
