@@ -4,25 +4,13 @@ import json
 import repair { Entry, History, Inconsistent, OutOfPlace, Saved }
 import ./exchange { Trade, three_sales }
 import ./formats { Format }
+import ./samples
 import ./shop { state_of }
 
-// The entries of `three_sales`, as the package wrote them before it saved ids.
-const old_json: List<Text> = [
-  `{"job":{"load_rate":20},"outcome":{"status":"committed","reads":[],"writes":[{"key":"rate","value":20}],"actions":[]},"issued":[]}`,
-  `{"job":{"sell":["A",5]},"outcome":{"status":"committed","reads":[{"key":"rate","value":20}],"writes":[{"key":"A","value":100}],"actions":["charge A 100"]},"issued":["charge A 100"]}`,
-  `{"job":{"sell":["B",6]},"outcome":{"status":"committed","reads":[{"key":"rate","value":20}],"writes":[{"key":"B","value":120}],"actions":["charge B 120"]},"issued":["charge B 120"]}`,
-  `{"job":{"sell":["C",7]},"outcome":{"status":"committed","reads":[{"key":"rate","value":20}],"writes":[{"key":"C","value":140}],"actions":["charge C 140"]},"issued":["charge C 140"]}`,
-]
-
-const old_hex: List<Text> = [
-  "830881c38f08f2843113a4cd8cd7d1f3a102949179a0144472617465c0b66d606060c1f8c214",
-  "830881c38f08f2843113a4cd8cd7d1f3a102949179a018644141c0b66da102949179a0144472617465614c636861726765204120313030614c636861726765204120313030c25ec7414105",
-  "830881c38f08f2843113a4cd8cd7d1f3a102949179a018784142c0b66da102949179a0144472617465614c636861726765204220313230614c636861726765204220313230c25ec7414206",
-  "830881c38f08f2843113a4cd8cd7d1f3a102949179a0188c4143c0b66da102949179a0144472617465614c636861726765204320313430614c636861726765204320313430c25ec7414307",
-]
-
 fn entries_before_ids(format: Format) -> List<Entry<Trade>> {
-  List.filled_by(old_json.size, id => format.load_sample(old_json[id], old_hex[id]))
+  List.filled_by(samples.entries_before_ids_json.size, id => {
+    format.load_sample(samples.entries_before_ids_json[id], samples.entries_before_ids_hex[id])
+  })
 }
 
 fn restore(entries: [Entry<Trade>], ids: [Int]) -> History<Trade> {

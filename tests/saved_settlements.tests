@@ -1,5 +1,3 @@
-import bytes
-import codec
 import json
 import repair {
   BadLedger, BadSettlement, Entry, History, Inconsistent, Ledger, OutOfPlace, Saved, Settlement,
@@ -9,6 +7,7 @@ import ./exchange {
   undone, waived,
 }
 import ./formats { Format, Layout }
+import ./samples
 
 test "settlements and waivers are saved, whole and entry by entry" {
   var history = partly_settled_sales()
@@ -119,28 +118,10 @@ test "a saved waiver of an item that wasn't outstanding waives nothing, then or 
   }
 }
 
-// `repriced_sales` with job 2 struck out, as the package wrote it before it had settlements.
-const old_json: List<Text> = [
-  `{"start":{},"entries":[`,
-  `{"id":0,"job":{"load_rate":2},"outcome":{"status":"committed","reads":[],"writes":[{"key":"rate","value":2}],"actions":[]},"issued":[]},`,
-  `{"id":1,"job":{"sell":["A",5]},"outcome":{"status":"committed","reads":[{"key":"rate","value":2}],"writes":[{"key":"A","value":10}],"actions":["charge A 10"]},"issued":["charge A 100"]},`,
-  `{"id":2,"job":{"sell":["B",6]},"outcome":{"status":"struck","reads":[],"writes":[],"actions":[]},"issued":["charge B 120"]},`,
-  `{"id":3,"job":{"sell":["C",7]},"outcome":{"status":"committed","reads":[{"key":"rate","value":2}],"writes":[{"key":"C","value":14}],"actions":["charge C 14"]},"issued":["charge C 140"]}`,
-  `]}`,
-]
-
-const old_hex: List<Text> = [
-  "82f461abed60a404d85d0881c38f08f200843113a4cd8cd7d1f3a102949179a0024472617465c0b66d606060c1",
-  "f8c20201843113a4cd8cd7d1f3a102949179a00a4141c0b66da102949179a0024472617465614b636861726765",
-  "2041203130614c636861726765204120313030c25ec741410502843113a4cd8cd7d1f360c02f5f6060614c6368",
-  "61726765204220313230c25ec741420603843113a4cd8cd7d1f3a102949179a00e4143c0b66da102949179a002",
-  "4472617465614b6368617267652043203134614c636861726765204320313430c25ec7414307",
-]
-
 test "a history from before settlements loads with its earlier repairs outstanding" {
-  history = each(
-    json.decode_saved<History<Trade>>(old_json.join("")),
-    try bytes.try_decode<History<Trade>>(try codec.from_hex(old_hex.join(""))),
+  history: History<Trade> = each(Format.all).load_sample(
+    samples.history_before_settlements_json.join(""),
+    samples.history_before_settlements_hex.join(""),
   )
 
   expect history.entries.all(entry => entry.settlements().is_empty())

@@ -3,6 +3,7 @@ import codec
 import json { Json }
 import repair { Entry, History, Inconsistent, Job, OutOfPlace, Transaction }
 import ./formats { Format, Layout }
+import ./samples
 import ./shop { ShopJob, history_of, state_of }
 
 // It has a struck job, a refusal, a removal, a read of an absent key and a wrongly issued action.
@@ -33,42 +34,24 @@ test "a repair's notices can be saved until someone has dealt with them" {
 }
 
 const saved = `{"start":{"ann":5},"entries":[{"id":0,"job":{"withdraw":["ann",2]},"outcome":{"status":"committed","reads":[{"key":"ann","value":5}],"writes":[{"key":"ann","value":3}],"actions":[{"pay_out":2}]},"issued":[{"pay_out":2}]}]}`
-const saved_with_no_id = `{"start":{"ann":5},"entries":[{"job":{"withdraw":["ann",2]},"outcome":{"status":"committed","reads":[{"key":"ann","value":5}],"writes":[{"key":"ann","value":3}],"actions":[{"pay_out":2}]},"issued":[{"pay_out":2}]}]}`
 
 test "the saved form stays as it is" {
   var history = History<ShopJob>.new(state_of([("ann", 5)]))
   _ = history.run(:withdraw("ann", 2))
   expect json.encode(history) == saved
 
-  loaded = json.decode<History<ShopJob>>(each(saved, saved_with_no_id))
+  loaded = json.decode<History<ShopJob>>(each(saved, samples.withdrawal_before_ids_json))
   expect loaded.state == state_of([("ann", 3)]) and json.encode(loaded) == saved
 }
 
-// `eventful_history`, as an earlier version of the package wrote it.
-const eventful_json: List<Text> = [
-  `{"job":{"set":["rate",2]},"outcome":{"status":"committed","reads":[],"writes":[{"key":"rate","value":2}],"actions":[]},"issued":[]}`,
-  `{"job":{"set":["rate",9]},"outcome":{"status":"struck","reads":[],"writes":[],"actions":[]},"issued":[]}`,
-  `{"job":{"sell":["ann",10]},"outcome":{"status":"committed","reads":[{"key":"rate","value":2},{"key":"ann"}],"writes":[{"key":"ann","value":20}],"actions":[{"charge":20},"thank"]},"issued":[{"charge":90},"thank"]}`,
-  `{"job":{"withdraw":["ann",50]},"outcome":{"status":{"refused":"too little"},"reads":[{"key":"ann","value":20}],"writes":[],"actions":[]},"issued":[{"pay_out":50}]}`,
-  `{"job":{"close":"rate"},"outcome":{"status":"committed","reads":[],"writes":[{"key":"rate"}],"actions":[]},"issued":[]}`,
-]
-
-const eventful_hex: List<Text> = [
-  "82f461abed60a5030881c38f08f2843113a4cd8cd7d1f3a102949179a0024472617465c0b66d606060c224c144",
-  "7261746502843113a4cd8cd7d1f360c02f5f606060c224c1447261746509843113a4cd8cd7d1f3a102949179a0",
-  "1443616e6ec0b66da202949179a0024472617465e043616e6e62c1bbe314c0ba9362c1bbe3185ac0ba93c25ec7",
-  "43616e6e0a843113a4cd8cd7d1f360c14fb14a746f6f206c6974746c65a102949179a01443616e6e6061c1e78f",
-  "1832c2399c43616e6e1832843113a4cd8cd7d1f3a102949179a0e04472617465c0b66d606060c1e81c44726174",
-  "65",
-]
-
 test "every kind of entry that was saved before can still be read" {
   entries = eventful_history().entries
-  loaded = eventful_json.map(line => json.decode_saved<Entry<ShopJob>>(line))
+  loaded =
+    samples.eventful_entries_before_ids_json.map(line => json.decode_saved<Entry<ShopJob>>(line))
   expect loaded == entries.map(entry => Entry { ..entry, id: none })
   expect History.restore(Map(), loaded).entries == entries
 
-  sample = try codec.from_hex(eventful_hex.join(""))
+  sample = try codec.from_hex(samples.eventful_history_before_ids_hex.join(""))
   expect (try bytes.try_decode<History<ShopJob>>(sample)).entries == entries
 }
 
