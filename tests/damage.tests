@@ -3,8 +3,8 @@
 import bytes { Anywhere, Bytes }
 import json { Json, Tree }
 import repair { Entry, History, Inconsistent, Status }
+import ./accounts { AccountJob, history_of }
 import ./exchange { Trade, partly_settled_sales, three_sales }
-import ./shop { ShopJob, history_of }
 
 fn expect_rejected<T: Json + Owned>(damaged: Str) {
   expect json.decode<T>(damaged) fails json.Error { .. }
@@ -77,7 +77,7 @@ fn cuts(tree: Tree) -> List<(Text, Tree)> {
 type Amount = Int where 0 <= it <= 9
 
 test "a saved history needs every member that's always written" (rate: Amount, spent: Amount) {
-  jobs: List<ShopJob> = [
+  jobs: List<AccountJob> = [
     :set("bo", 1),
     :set("rate", rate),
     :sell("ann", 1),
@@ -89,7 +89,7 @@ test "a saved history needs every member that's always written" (rate: Amount, s
   _ = history.repair([:strike(0)])
   for (name, damaged) in cuts(json.decode<Tree>(json.encode(history))) {
     // An old entry has no id, and a key that's absent or removed has no value.
-    if name is not "id" | "value" { expect_rejected<History<ShopJob>>(damaged.json()) }
+    if name is not "id" | "value" { expect_rejected<History<AccountJob>>(damaged.json()) }
   }
 }
 

@@ -1,5 +1,5 @@
-// A shop whose sales read only the rate. No sale depends on another, so nothing that a later job
-// read gives it away when one of them is damaged.
+// The shop that most of the tests share. Its sales read only the rate. No sale depends on another,
+// so nothing that a later job read gives it away when one of them is damaged.
 
 import bytes { Bytes }
 import json { Json }

@@ -1,5 +1,5 @@
 import repair { Notice }
-import ./shop { Action, ShopJob, history_of }
+import ./accounts { Action, AccountJob, history_of }
 
 test "a wrong charge is reported, and stays on record as what happened" {
   var history = history_of([:set("rate", 9), :sell("ann", 10)])
@@ -56,7 +56,7 @@ test "a later repair doesn't repeat a notice" {
 test "equal actions are counted one by one" (before: List<Bool>, now: List<Bool>) {
   due_before = before.map(action_for)
   due_now = now.map(action_for)
-  notice = Notice<ShopJob> { id: 0, issued: [], due_before, due_now }
+  notice = Notice<AccountJob> { id: 0, issued: [], due_before, due_now }
   for action in [action_for(true), action_for(false)] {
     surplus = due_before.count(due => due == action) - due_now.count(due => due == action)
     expect notice.no_longer_due().count(listed => listed == action) == max(surplus, 0)

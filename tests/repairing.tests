@@ -1,7 +1,9 @@
 import repair { BadAmendment, Change, History }
-import ./shop { ShopJob, history_of, state_of }
+import ./accounts { AccountJob, history_of, state_of }
 
-fn change(key: Str, before: Int?, after: Int?) -> Change<ShopJob> { Change { key, before, after } }
+fn change(key: Str, before: Int?, after: Int?) -> Change<AccountJob> {
+  Change { key, before, after }
+}
 
 test "a replaced rate is followed through the jobs that used it, directly or not" {
   var history = history_of([:set("rate", 9), :sell("ann", 10), :set("bo", 1), :withdraw("ann", 5)])
@@ -80,7 +82,7 @@ test "a preview is the repair's report, and changes nothing" {
 }
 
 test "no amendments change nothing, even in an empty history" {
-  var history = History<ShopJob>.new(state_of([("ann", 1)]))
+  var history = History<AccountJob>.new(state_of([("ann", 1)]))
   report = history.repair([])
   expect report.corrections.is_empty() and report.revisions.is_empty()
   expect history.state == state_of([("ann", 1)])

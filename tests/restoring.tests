@@ -2,10 +2,10 @@
 
 import json
 import repair { Entry, History, Inconsistent, OutOfPlace, Saved }
+import ./accounts { state_of }
 import ./exchange { Trade, three_sales }
 import ./formats { Format }
 import ./samples
-import ./shop { state_of }
 
 fn entries_before_ids(format: Format) -> List<Entry<Trade>> {
   List.filled_by(samples.entries_before_ids_json.size, id => {

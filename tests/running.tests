@@ -1,8 +1,8 @@
 import repair { Cell, History, Receipt, Status }
-import ./shop { ShopJob, history_of, state_of }
+import ./accounts { AccountJob, history_of, state_of }
 
 test "a job sees the starting state, and its receipt says what to carry out" {
-  var history = History<ShopJob>.new(state_of([("rate", 2)]))
+  var history = History<AccountJob>.new(state_of([("rate", 2)]))
   expect history.run(:sell("ann", 10)) == Receipt {
     id: 0,
     status: :committed,

@@ -2,12 +2,12 @@ import bytes { Bytes }
 import codec
 import json { Json }
 import repair { Entry, History, Inconsistent, Job, OutOfPlace, Transaction }
+import ./accounts { AccountJob, history_of, state_of }
 import ./formats { Format, Layout }
 import ./samples
-import ./shop { ShopJob, history_of, state_of }
 
 // It has a struck job, a refusal, a removal, a read of an absent key and a wrongly issued action.
-fn eventful_history() -> History<ShopJob> {
+fn eventful_history() -> History<AccountJob> {
   var history = history_of([
     :set("rate", 2),
     :set("rate", 9),
@@ -36,30 +36,30 @@ test "a repair's notices can be saved until someone has dealt with them" {
 const saved = `{"start":{"ann":5},"entries":[{"id":0,"job":{"withdraw":["ann",2]},"outcome":{"status":"committed","reads":[{"key":"ann","value":5}],"writes":[{"key":"ann","value":3}],"actions":[{"pay_out":2}]},"issued":[{"pay_out":2}]}]}`
 
 test "the saved form stays as it is" {
-  var history = History<ShopJob>.new(state_of([("ann", 5)]))
+  var history = History<AccountJob>.new(state_of([("ann", 5)]))
   _ = history.run(:withdraw("ann", 2))
   expect json.encode(history) == saved
 
-  loaded = json.decode<History<ShopJob>>(each(saved, samples.withdrawal_before_ids_json))
+  loaded = json.decode<History<AccountJob>>(each(saved, samples.withdrawal_before_ids_json))
   expect loaded.state == state_of([("ann", 3)]) and json.encode(loaded) == saved
 }
 
 test "every kind of entry that was saved before can still be read" {
   entries = eventful_history().entries
   loaded =
-    samples.eventful_entries_before_ids_json.map(line => json.decode_saved<Entry<ShopJob>>(line))
+    samples.eventful_entries_before_ids_json.map(line => json.decode_saved<Entry<AccountJob>>(line))
   expect loaded == entries.map(entry => Entry { ..entry, id: none })
   expect History.restore(Map(), loaded).entries == entries
 
   sample = try codec.from_hex(samples.eventful_history_before_ids_hex.join(""))
-  expect (try bytes.try_decode<History<ShopJob>>(sample)).entries == entries
+  expect (try bytes.try_decode<History<AccountJob>>(sample)).entries == entries
 }
 
 test "a saved history that contradicts itself is rejected" {
   (part, damage) =
     each((`"ann":5`, `"ann":6`), (`"committed"`, `"struck"`), (`"committed"`, `{"refused":"no"}`))
 
-  expect json.try_decode<History<ShopJob>>(saved.replace(part, damage)) is none
+  expect json.try_decode<History<AccountJob>>(saved.replace(part, damage)) is none
 }
 
 test "a history that lacks a job whose write was read is rejected" {

@@ -1,7 +1,7 @@
 import json
 import repair { BadReport, Cause, Change, History, Job, Report, Transaction }
+import ./accounts { state_of }
 import ./exchange { Trade, lines, performed, set_rate, six_items, three_sales, undone }
-import ./shop { state_of }
 
 fn corrections(report: Report<Trade>) -> List<(Text, Int?, Int?)> {
   report.corrections.map(change => (change.key, change.before, change.after))

@@ -5,9 +5,9 @@
 import bytes { Anywhere, Bytes }
 import json { Json }
 import repair { Change, Entry, History, Job, Settlement, Start, Transaction }
+import ./accounts { state_of }
 import ./exchange { Trade, lines }
 import ./formats { Format }
-import ./shop { state_of }
 
 data OldAccount is Json, Bytes { id: u8 }
 data OldMoney is Json, Bytes { amount: i32 }

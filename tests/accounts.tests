@@ -1,4 +1,5 @@
-// The jobs that the example tests share. A shop sells in euros, and keeps its accounts in dollars.
+// Jobs that keep accounts in dollars. Each builds on the balance that earlier ones left, so they
+// suit the tests that follow a mistake from job to job.
 
 import bytes { Bytes }
 import json { Json }
@@ -6,7 +7,7 @@ import repair { History, Job, Refusal, Transaction }
 
 pub type Action = charge(Int) | pay_out(Int) | thank
 
-pub type ShopJob =
+pub type AccountJob =
   | set(Text, Int)
   | close(Text)
   // Converts euros at the rate, and adds them to an account.
@@ -16,14 +17,14 @@ pub type ShopJob =
   | pick_fee
 
 Action is Json, Bytes
-ShopJob is Json, Bytes
+AccountJob is Json, Bytes
 
-pub ShopJob is Job {
+pub AccountJob is Job {
   Key = Text
   Value = Int
   Action = Action
 
-  fn run(self, edit tx: Transaction<ShopJob>) {
+  fn run(self, edit tx: Transaction<AccountJob>) {
     match self {
       :set(key, value) => tx.put(key, value)
       :close(key) => tx.remove(key)
@@ -47,12 +48,12 @@ pub ShopJob is Job {
   }
 }
 
-fn rate(edit tx: Transaction<ShopJob>) -> Int {
+fn rate(edit tx: Transaction<AccountJob>) -> Int {
   tx.get("rate") else fail Refusal { reason: "no rate" }
 }
 
-pub fn history_of(jobs: [ShopJob]) -> History<ShopJob> {
-  var history = History<ShopJob>.new()
+pub fn history_of(jobs: [AccountJob]) -> History<AccountJob> {
+  var history = History<AccountJob>.new()
   for job in jobs { _ = history.run(job) }
   history
 }
