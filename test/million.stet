@@ -2,7 +2,8 @@
 // took.
 
 import json { Json }
-import repair { Amendment, History, Job, Outstanding, Report, Resolution, Settlement, Transaction }
+import repair { Amendment, History, Job, Outstanding, Resolution, Settlement, Transaction }
+import ./support/measuring { confirm, confirm_sizes, timed }
 
 const job_count = 1_000_000
 const account_count = 100_000
@@ -34,25 +35,6 @@ Trade is Job {
 
 fn trade(id: Int) -> Trade {
   if id % jobs_per_rate == 0 { :load_rate(2) } else { :sell_one_euro(id % account_count) }
-}
-
-fn timed<T, E>(title: Str, work: fn() -> T fails E) -> T fails E {
-  start = Clock.monotonic()
-  answer = work()
-  Console.print("{title}: {Clock.monotonic() - start}")
-  answer
-}
-
-data WrongAnswer { what: Text, found: Int, expected: Int }
-
-fn confirm(what: Str, found: Int, expected: Int) {
-  if found != expected { fail WrongAnswer { what, found, expected } }
-}
-
-fn confirm_sizes(report: Report<Trade>, revisions: Int, corrections: Int, notices: Int) {
-  confirm("revisions", report.revisions.size, revisions)
-  confirm("corrections", report.corrections.size, corrections)
-  confirm("notices", report.notices.size, notices)
 }
 
 fn carried_out(outstanding: Outstanding<Trade>) -> Settlement<Trade> {

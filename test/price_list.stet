@@ -3,6 +3,7 @@
 
 import random
 import repair { Amendment, History, Job, Refusal, Report, Transaction }
+import ./support/measuring { confirm_sizes, in_time }
 
 const sale_count = 1_000_000
 const item_count = 50_000
@@ -30,25 +31,6 @@ Trade is Job {
 // Each call builds a list of its own.
 fn price_list(size: Size, last_price: Int) -> Prices {
   Frozen.of(List.filled_by(size, n => ("item {n}", if n + 1 < size { n + 1 } else { last_price })))
-}
-
-data TooSlow { what: Text, took: Duration, limit: Duration }
-
-fn in_time<T, E>(what: Str, limit: Duration, work: fn() -> T fails E) -> T {
-  start = Clock.monotonic()
-  answer = work()
-  took = Clock.monotonic() - start
-  Console.print("{what}: {took}")
-  if took > limit { fail TooSlow { what, took, limit } }
-  answer
-}
-
-data WrongSizes { found: (Int, Int, Int), expected: (Int, Int, Int) }
-
-fn confirm_sizes(report: Report<Trade>, revisions: Int, corrections: Int, notices: Int) {
-  found = (report.revisions.size, report.corrections.size, report.notices.size)
-  expected = (revisions, corrections, notices)
-  if found != expected { fail WrongSizes { found, expected } }
 }
 
 fn repair_a_million_sales() {
