@@ -12,7 +12,10 @@ import tasks
 
 part parts/job, parts/amend, parts/plan, parts/pass, parts/comparing, parts/taking_back
 part parts/notice, parts/outstanding, parts/settling, parts/ledger, parts/saving
-part parts/rules, parts/books, parts/recording, parts/replay
+
+// The terms that the claims are written in.
+part terms/recording, terms/state, terms/replay, terms/amending, terms/pass, terms/report
+part terms/taking_back, terms/books, terms/ledger, terms/restoring
 
 // A job as the history has it.
 pub data Entry<J: Job> {

@@ -33,10 +33,6 @@ pub spec fn depends_only_on_reads<J: Job>(job: J) -> Bool {
   }
 }
 
-pub spec fn agrees<J: Job>(state: Map<J.Key, J.Value>, reads: [Cell<J>]) -> Bool {
-  every cell in reads { state.get(cell.key) == cell.value }
-}
-
 // Whether the job at `id`, run on what the jobs before it left, does just what its entry says. If
 // that's so of every job, then replaying them all gives the history's own writes, and so its state.
 pub spec fn replays_as_recorded<J: Job>(history: History<J>, id: Int) -> Bool {

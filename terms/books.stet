@@ -220,9 +220,3 @@ proof fn a_good_batch_keeps_books_sound<J: Job>(
     prove every place in 0..=books.settlements.size { after.up_to(place) == books.up_to(place) }
   }
 }
-
-proof fn a_kept_ledger_stays_sound<J: Job>(before: Entry<J>, after: Entry<J>, id: Int) {
-  require before.books().are_sound(id), after.issued == before.issued
-  require ends_waivers_at_notice(before, after) or keeps_settlements(before, after)
-  claim after.books().are_sound(id)
-}
