@@ -11,7 +11,7 @@ import json { Json }
 import tasks
 
 part parts/job, parts/amend, parts/plan, parts/pass, parts/comparing, parts/taking_back
-part parts/notice, parts/outstanding, parts/settling, parts/ledger, parts/saving
+part parts/notice, parts/outstanding, parts/settling, parts/ledger, parts/counting, parts/saving
 
 // The terms that the claims are written in.
 part terms/recording, terms/state, terms/replay, terms/amending, terms/pass, terms/report
