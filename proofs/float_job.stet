@@ -24,6 +24,7 @@ pub fn use_every_call(
 ) {
   _ = history.run(job)
   _ = history.preview(amendments)
+  _ = history.first_panic(amendments)
   for notice in history.repair(amendments).notices {
     _ = notice.no_longer_due() + notice.newly_due()
   }
@@ -31,5 +32,5 @@ pub fn use_every_call(
   _ = history.outstanding() + history.outstanding_after(amendments)
   history.settle(batch)
   _ = history.take_back(history.preview(amendments))
-  _ = History.restore(history.start, history.entries)
+  _ = History.restore(history.start_to_save().state, history.entries)
 }

@@ -38,10 +38,10 @@ pub fn replayed(history: History<TableJob>) -> History<TableJob> {
   claim result.state == history.state
 
   // It really is a replay, and not the history handed back.
-  spec standing = history.entries.filter(entry => entry.outcome.status is not :struck)
+  spec unstruck = history.entries.filter(entry => entry.outcome.status is not :struck)
   claim identical(result.start, history.start)
-  claim identical(result.entries.map(entry => entry.job), standing.map(entry => entry.job))
-  claim TableJob.run.calls.size == standing.size
+  claim identical(result.entries.map(entry => entry.job), unstruck.map(entry => entry.job))
+  claim TableJob.run.calls.size == unstruck.size
 
   prove every entry in history.entries { depends_only_on_reads(entry.job) } by {
     table_job_depends_only_on_reads(entry.job)

@@ -31,8 +31,8 @@ fn mended_history() -> History<Deposit> {
 
 // Replaces each of these jobs with itself, unless it's struck out.
 fn redo<J: Job>(edit history: History<J>, ids: [Int]) -> Report<J> {
-  standing = ids.filter(id => history.entries[id].outcome.status is not :struck)
-  history.repair(standing.map(id => Amendment<J>.replace(id, history.entries[id].job)))
+  unstruck = ids.filter(id => history.entries[id].outcome.status is not :struck)
+  history.repair(unstruck.map(id => Amendment<J>.replace(id, history.entries[id].job)))
 }
 
 test "a rerun uses the mended code, and other jobs keep their records" {
@@ -41,7 +41,7 @@ test "a rerun uses the mended code, and other jobs keep their records" {
   expect history.state.get("bank") == 101 + 4
 }
 
-test "replacing each job that stands with itself gives a full replay by the mended code" {
+test "replacing each unstruck job with itself gives a full replay by the mended code" {
   var history = mended_history()
   _ = history.repair([:strike(1)])
   notices = redo(edit history, [0, 1, 2]).notices
