@@ -39,11 +39,10 @@ Rules 1 to 4 hold of a taking back as they do of a repair, with the report's job
   in the history, since a repair may let it through.
 - A panic never counts as a refusal. A repair can't go through until each job that would panic in it
   is amended too, or no longer reads what makes it panic.
-- A saved write that has lost its `value` loads as a removal, unless a later job read it.
+- A saved entry that lacks its list of reads, writes or actions doesn't load, with any reader.
 - Among equal actions, an undo takes away the oldest that stands. Among equal items, a waiver takes
   the first off the list.
 - References are compared exactly, and may be empty. One stays used after its waiver has ended.
 - A job outside the report that taking back reruns has the stale read as its cause.
 - Taking back goes by a job's inputs and results alone. Settling it doesn't count as a change, and
   nor do later repairs that left it the same again.
-- A report from another history is accepted if its jobs match.
