@@ -298,11 +298,12 @@ can't panic, short of counting 2^63 settlements.
   entries and state as before. A later taking back revises jobs and treats waivers as is described
   above, and its corrections and notices are right, as a repair's are.
 - **Rejections.** Amendments, settlements, reports and restores are rejected for exactly the reasons
-  above. The failure names a true fault, and nothing changes.
-- **Restoring.** A history's start and entries rebuild it with the same state. If its entries are
-  lost, doubled or reordered, the restore is rejected, unless they were only lost from the very end.
-  For one sample job type, those parts and a Report read back from JSON and bytes as they were
-  written.
+  above. Nothing changes, and the failure names a true fault. Except for amendments, it's proved to
+  be the first one.
+- **Restoring.** A history's start and entries rebuild it with the same state. If entries that have
+  their ids are lost, doubled or reordered, the restore is rejected, unless they were only lost from
+  the very end. For one sample job type, a start, entries and a report read back from JSON and bytes
+  as they were written.
 
 ### Where the proofs stop
 
