@@ -13,7 +13,7 @@ type Pass<J: Job> {
 // Goes past `entry`, which is the history's next after its `past`, and returns its revision if it
 // needs one. `outcome_of` gives what a job does in a state.
 //
-// This and what it's given are inline so that the prover can count a repair's runs.
+// This and the two `instruction` methods are inline, or `counted_repair` may not be proved.
 inline fn Pass.step<J: Job, E>(
   edit self,
   entry: Entry<J>,
